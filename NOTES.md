@@ -1,0 +1,18 @@
+# Notes
+
+## Open questions
+- SPEC.md doesn't mention channels, so a limiter takes one. Two limiters on a stereo pair turn each
+  side down separately, which can move a voice sideways. Should channels be linked?
+- "No output sample exceeds the ceiling" is taken to be about the samples themselves, in both
+  directions. The wave that a player draws between them (the "true peak") can go a little higher.
+
+## Rules that must always hold
+1. The maximum is what I'd find by scanning the whole window, even when a long falling run fills
+   the ring.
+2. No sample comes out louder than the ceiling that I chose.
+3. I get the same audio however I cut it into blocks.
+4. My audio is only delayed and turned down. None of it is lost, and what's far from any peak comes
+   out untouched.
+5. The gain eases down ahead of a peak and back up after it, without a jump.
+6. Nothing is allocated after setup.
+7. A longer window doesn't cost more for each sample, and twenty minutes of speech take seconds.
