@@ -1,0 +1,53 @@
+// The arithmetic of gains. They're fixed-point numbers, so a running sum of them never drifts, and
+// every machine gives the same samples.
+
+const fraction_bits = 31
+
+// The gain that leaves a sample as it is. It's large enough that the loudest sample can be brought
+// down to the lowest ceiling, and small enough that the product of two gains fits an Int.
+pub const unity = 1 << fraction_bits
+
+pub type Gain = Int where 0 <= it <= unity
+
+// How far a sample is from silence, in either direction. The lowest i32 is the farthest.
+pub type Level = Int where 1 <= it <= 1 << 31
+
+// The largest gain that keeps a peak at or under the ceiling.
+pub fn for_peak(peak: Level, ceiling: Level) -> Gain {
+  claim result * peak <= ceiling * unity
+  claim result == unity or (result + 1) * peak > ceiling * unity
+
+  if peak <= ceiling { unity } else { ceiling * unity / peak }
+}
+
+// The share of a reduction that's still left one sample later, for a time constant in samples.
+pub fn decay_for(release: Int) -> Gain {
+  require release >= 1
+  claim result < unity
+
+  unity - unity.ceil_div(release)
+}
+
+// The gain one sample later, as it makes its way back to unity.
+pub fn recovered(gain: Gain, decay: Gain) -> Gain {
+  // The reduction is rounded down, so it runs out, and doesn't stall just short of nothing.
+  claim result >= gain
+  claim if gain < unity and decay < unity { result > gain }
+
+  unity - (((unity - gain) * decay) >> fraction_bits)
+}
+
+// Scales a sample, to the nearest whole number.
+pub fn apply(gain: Gain, sample: i32) -> i32 {
+  claim if gain == unity { result == sample }
+  claim if sample >= 0 { 0 <= result <= sample } else { sample <= result <= 0 }
+
+  i32((Int(sample) * gain + unity / 2) >> fraction_bits)
+}
+
+// Rounding can't lift a sample over the ceiling, if the gain is low enough for a peak that covers
+// it.
+pub proof fn stays_under_ceiling(sample: i32, peak: Level, ceiling: Level, gain: Gain) {
+  require -peak <= sample <= peak, gain <= for_peak(peak, ceiling)
+  claim -ceiling <= apply(gain, sample) <= ceiling
+}

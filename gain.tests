@@ -1,0 +1,23 @@
+test "a peak at twice the ceiling is halved, and one under it is left alone" {
+  expect for_peak(2000, 1000) == unity / 2
+  expect for_peak(each(1, 999, 1000), 1000) == unity
+}
+
+test "the loudest sample can be brought down to the lowest ceiling" {
+  expect apply(for_peak(1 << 31, 1), i32.min_value()) == -1
+}
+
+test "samples are rounded to the nearest, on both sides of silence" {
+  expect [i32(3), 5, -3, -5].map(sample => apply(unity / 4, sample)) == [1, 1, -1, -1]
+}
+
+test "one time constant leaves 37% of a reduction" {
+  var gain: Gain = 0
+  for _ in 0..4800 { gain = recovered(gain, decay_for(4800)) }
+  expect (100.0 * F64(unity - gain) / F64(unity)).round() == 37.0
+}
+
+test "the shortest release recovers at once, and the longest still moves" {
+  expect recovered(0, decay_for(1)) == unity
+  expect recovered(0, decay_for(Int.max_value())) == 1
+}
