@@ -78,3 +78,56 @@ test "the output is the same however the audio is cut" (blocks: List<List<i32>>,
 
   expect output == output_for(blocks.flat_map(block => block), short.settings())
 }
+
+// The tests below are about what a listener would notice. They don't depend on the plain version,
+// which would share a mistake in the design.
+
+// The output, lined up with the input.
+fn undelayed(input: [i32], settings: Settings) -> List<i32> {
+  copy output_for(input, settings)[settings.look_ahead..]
+}
+
+test "audio that reaches the ceiling, and no more, is only delayed" (
+  input: List<i16>,
+  short: Short,
+) {
+  samples = input.map(sample => i32(sample))
+  ceiling = max(1, Int(input.map(sample => sample.abs()).max() else 0))
+  expect output_for(samples, Settings { ..short.settings(), ceiling })
+    == List.filled(short.look_ahead, i32(0)) + samples
+}
+
+test "no sample is turned up or flipped" (input: List<i32>, short: Short) {
+  for at, sample in undelayed(input, short.settings()) {
+    expect min(input[at], 0) <= sample <= max(input[at], 0)
+  }
+}
+
+test "the loudest sample is turned down no more than it needs" (input: List<i32>, short: Short) {
+  at = input.find_max_by(sample => sample.abs()) else return
+  needed = min(Int(input[at].abs()), short.ceiling)
+  expect needed - 1 <= undelayed(input, short.settings())[at].abs() <= needed
+}
+
+test "the gain never jumps" (levels: List<u8>, look_ahead: ShortLookAhead, release: Release) {
+  // The samples are large, so that rounding them hides little of the gain.
+  input = levels.map(level => (i32(level) + 1) * 1_000_000)
+  output = undelayed(input, Settings { ceiling: 2_000_000, look_ahead, release })
+  gains = List.filled_by(input.size, at => F64(output[at]) / F64(input[at]))
+  for at in 1..gains.size {
+    expect (gains[at] - gains[at - 1]).abs() <= 1.0 / F64(look_ahead + 1) + 2e-6
+  }
+}
+
+test "audio is untouched until the ramp starts, and again once the release is over" {
+  (look_ahead, release) = (each(0, 5, 48), each(1, 2, 30))
+  (peak_at, recovered_at) = (100, 100 + look_ahead + 22 * release)
+  var input = List.filled(recovered_at + 100, i32(1 << 30))
+  input[peak_at] = i32.min_value()
+  output = undelayed(input, Settings { ceiling: 1 << 30, look_ahead, release })
+
+  ramp_at = peak_at - look_ahead
+  expect output[..ramp_at] == input[..ramp_at] and output[ramp_at] != input[ramp_at]
+  expect output[ramp_at..peak_at].reversed().is_sorted() and output[peak_at + 1..].is_sorted()
+  expect output[recovered_at..] == input[recovered_at..]
+}
