@@ -11,7 +11,9 @@ fn Short.settings(self) -> Settings {
 // All that comes out for a recording, including the silence at the start and the drained end.
 fn output_for(input: [i32], settings: Settings) -> List<i32> {
   var limiter = Limiter(settings), output = copy input
-  var tail = List.filled(settings.look_ahead, i32(-1))
+
+  // The tail starts out loud, so that it would show if draining took it for input.
+  var tail = List.filled(settings.look_ahead, i32.min_value())
   limiter.process(edit output)
   limiter.drain(edit tail)
   output + tail
