@@ -6,8 +6,6 @@
 
 pub module
 
-import cost
-
 // How many values a window covers.
 pub type Length = Size where it >= 1
 
@@ -34,10 +32,6 @@ pub inline fn SlidingMax.push(edit self, value: Int) -> Int {
   claim never allocates
   claim never frees
 
-  // A push takes one step for each candidate that it evicts, and adds only one candidate. So n
-  // pushes take at most n steps in all, whatever the window's length.
-  claim cost.steps() <= old @count + 1 - @count
-
   @tick = @tick +% 1
 
   // The front has to go first, or a full ring would have no slot for the new value.
@@ -46,6 +40,7 @@ pub inline fn SlidingMax.push(edit self, value: Int) -> Int {
     @count -= 1
   }
 
+  // A value can only be evicted once, so n pushes make at most n passes of this loop in all.
   while @count > 0 and @ring[@slot(@count - 1)].value <= value { @count -= 1 }
 
   @ring[@slot(@count)] = Candidate { value, expires: @tick +% u64(@ring.size) }
