@@ -16,3 +16,10 @@
 5. The gain eases down ahead of a peak and back up after it, without a jump.
 6. Nothing is allocated after setup.
 7. A longer window doesn't cost more for each sample, and twenty minutes of speech take seconds.
+
+## Other rules
+- Until a window has been given `length` values, its maximum is of those that it has. It doesn't
+  start out full of zeros.
+- Draining is the same as processing silence. It can be done in blocks of any size, and a limiter
+  that's used afterward carries on with its release.
+- A sample that's halfway between two whole numbers after scaling is rounded up.
