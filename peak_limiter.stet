@@ -11,6 +11,7 @@
 
 pub module
 
+import ./candidates { Candidates, Tick }
 import ./gain { Gain }
 import ./sliding_max
 
@@ -39,7 +40,8 @@ type Slot { sample: i32, target: u32 where it <= gain.unity }
 pub type Limiter {
   pub readonly settings: Settings,
   decay: Gain,
-  peaks: SlidingMax,
+  peaks: Candidates,
+  tick: Tick,
   slots: List<Slot>,
   oldest: Size,
   target: Gain,
@@ -52,7 +54,8 @@ pub fn Limiter.new(settings: Settings) -> Limiter {
   Limiter {
     settings,
     decay: gain.decay_for(settings.release),
-    peaks: SlidingMax.new(length),
+    peaks: Candidates(length),
+    tick: 0,
     slots: List.filled(length, Slot { sample: 0, target: gain.unity }),
     oldest: 0,
     target: gain.unity,
@@ -81,9 +84,12 @@ pub fn Limiter.drain(edit self, edit block: [i32]) {
 inline fn Limiter.step(edit self, sample: i32) -> i32 {
   ceiling = @settings.ceiling
 
-  // Samples under the ceiling all count as being at it. They need the same gain, and as ties they
-  // evict each other in a way that the processor can predict.
-  peak = @peaks.push(max(Int(sample.abs()), ceiling))
+  // A sample that's within the ceiling can't lower a target, so it needn't be a candidate.
+  @peaks.expire(@tick)
+  if sample.abs() > ceiling { @peaks.add(sample.abs(), @tick) }
+  @tick = @tick +% 1
+
+  peak = @peaks.front()?.value else ceiling
   @target = min(gain.for_peak(peak, ceiling), gain.recovered(@target, @decay))
 
   @target_sum += @target - @slots[@oldest].target

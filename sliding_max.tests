@@ -44,8 +44,8 @@ test "a falling run fills the ring, laps it, and is then evicted by one peak" {
   run = List.filled_by(2 * length + each(0..length), at => -at)
   var window = SlidingMax(length)
   for value in run { _ = window.push(value) }
-  expect window.count == length
-  expect window.push(1) == 1 and window.count == 1
+  expect window.candidates.count == length
+  expect window.push(1) == 1 and window.candidates.count == 1
 
   expect agrees_with_scan(run + [1] + run + [-length] + run, length)
 }
