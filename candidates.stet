@@ -4,6 +4,8 @@
 // forgotten. The rest are the candidates. They wait in a ring from oldest to newest, which is also
 // from largest to smallest, so the one at the front is the maximum.
 
+import masks
+
 // A value's place in its stream. Only the differences between ticks matter, so they can wrap, and a
 // stream can be endless.
 pub type Tick = u64
@@ -45,16 +47,69 @@ pub inline fn Candidates.add(edit self, value: Int, tick: Tick) {
   @count += 1
 }
 
+// Has the same effect as adding each value in turn, given the largest one and the first one's tick.
+pub inline fn Candidates.add_all(edit self, values: [Int], largest: Int, tick: Tick) {
+  @evict(largest)
+  @count += store_survivors(edit @ring, @slot(@count), values, largest, tick +% u64(@ring.size))
+}
+
 // Evicts the candidates that are no larger than `value`, from the back.
 inline fn Candidates.evict(edit self, value: Int) {
+  if @count == 0 or @ring[@first].value <= value {
+    // Starting again from slot 0 leaves most of a long ring's memory untouched.
+    (@first, @count) = (0, 0)
+    return
+  }
+
   // A value can only be evicted once, so n values make at most n passes of this loop in all.
-  while @count > 0 and @ring[@slot(@count - 1)].value <= value { @count -= 1 }
+  while @ring[@slot(@count - 1)].value <= value { @count -= 1 }
 }
 
 // Where in the ring to find the candidate that's `offset` places behind the front.
-fn Candidates.slot(self, offset: Size) -> Size {
-  require offset <= @ring.size
+fn Candidates.slot(self, offset: Size) -> Size { wrapped(@first + offset, @ring.size) }
 
-  at = @first + offset
-  if at < @ring.size { at } else { at - @ring.size }
+fn wrapped(at: Int, size: Size) -> Size {
+  require 0 <= at < 2 * size
+
+  if at < size { at } else { at - size }
+}
+
+// Stores the values that no later one evicts, from slot `start` on, and returns how many there are.
+// `expires` is when the first value would. It works from the newest back, to skip the rest quickly.
+simd fn store_survivors(
+  edit ring: [Candidate],
+  start: Size,
+  values: [Int],
+  largest: Int,
+  expires: Tick,
+) -> Size {
+  var count = 0, at = values.size - 1
+  loop {
+    value = values[at]
+    ring[wrapped(start + count, ring.size)] = Candidate { value, expires: expires +% u64(at) }
+    count += 1
+    if value == largest { break }
+    at = last_above(values[..at], value)
+  }
+
+  // They went in newest first.
+  for i in 0..count / 2 {
+    ring.swap(wrapped(start + i, ring.size), wrapped(start + count - 1 - i, ring.size))
+  }
+
+  count
+}
+
+// Finds the last value that's above `floor`. There has to be one.
+inline fn last_above(values: [Int], floor: Int) -> Size {
+  var end = values.size
+  if values[end - 1] > floor { return end - 1 }  // Survivors tend to come in runs.
+  while end >= 32 {
+    start = end - 32
+    above = masks.bitmask_x32(lane => values[start + lane] > floor)
+    if above != 0 { return end - 1 - above.leading_zeros() }
+    end = start
+  }
+
+  values[..end].find_last_where(value => value > floor) else panic("a batch has its largest value")
 }

@@ -1,3 +1,5 @@
+import ./demo/speech
+
 // The plain version, which scans the whole window for each value.
 fn scanned(values: [Int], length: Length) -> List<Int> {
   List.filled_by(values.size, at => {
@@ -9,8 +11,11 @@ fn pushed(take window: SlidingMax, values: [Int]) -> List<Int> {
   values.map(value => window.push(value))
 }
 
+// The small batch lets a short window hold several of them, as a long window does.
 fn agrees_with_scan(values: [Int], length: Length) -> Bool {
-  pushed(SlidingMax(length), values) == scanned(values, length)
+  expected = scanned(values, length)
+  pushed(SlidingMax(length), values) == expected
+    and pushed(with_batch_size(length, 1 + length / 3), values) == expected
 }
 
 test "a peak is the maximum until it leaves the window" {
@@ -42,16 +47,18 @@ test "a falling run fills the ring, laps it, and is then evicted by one peak" {
 
   // The run's size decides where in the ring the front is when the peak comes.
   run = List.filled_by(2 * length + each(0..length), at => -at)
-  var window = SlidingMax(length)
-  for value in run { _ = window.push(value) }
-  expect window.candidates.count == length
-  expect window.push(1) == 1 and window.candidates.count == 1
-
   expect agrees_with_scan(run + [1] + run + [-length] + run, length)
 }
 
 test "values still leave on time when the tick wraps around" {
   values = List.filled_by(20, at => -at)
-  window = SlidingMax { ..SlidingMax(4), tick: u64.max_value() - u64(each(0..10)) }
+  window = SlidingMax { ..SlidingMax(4), batch_tick: u64.max_value() - u64(each(0..10)) }
   expect pushed(window, values) == scanned(values, 4)
+}
+
+test "speech is metered as a scan would, in windows around and above a batch's size" {
+  length = each(max_batch_size - 1, max_batch_size, max_batch_size + 1, 14_400)
+  levels = speech.make(seconds: 1, seed: 1).map(sample => Int(sample.abs()))
+  maxima = pushed(SlidingMax(length), levels)
+  for at in 0..levels.size by 97 { expect levels[..=at].last_items(length).max() == maxima[at] }
 }
