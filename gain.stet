@@ -1,13 +1,16 @@
 // The arithmetic of gains. They're fixed-point numbers, so a running sum of them never drifts, and
 // every machine gives the same samples.
 
-const fraction_bits = 31
+pub const fraction_bits = 31
 
 // The gain that leaves a sample as it is. It's large enough that the loudest sample can be brought
 // down to the lowest ceiling, and small enough that the product of two gains fits an Int.
 pub const unity = 1 << fraction_bits
 
 pub type Gain = Int where 0 <= it <= unity
+
+// How far a gain is below unity. No peak needs a gain of 0, so a cut fits a vector's 32-bit lane.
+pub type Cut = i32 where it >= 0
 
 // How far a sample is from silence, in either direction. The lowest i32 is the farthest.
 pub type Level = Int where 1 <= it <= 1 << 31
@@ -43,6 +46,13 @@ pub fn apply(gain: Gain, sample: i32) -> i32 {
   claim if sample >= 0 { 0 <= result <= sample } else { sample <= result <= 0 }
 
   i32((Int(sample) * gain + unity / 2) >> fraction_bits)
+}
+
+// `apply`, in a form that only multiplies 32-bit numbers.
+pub fn apply_cut(cut: Cut, sample: i32) -> i32 {
+  tested claim result == apply(unity - Int(cut), sample)
+
+  i32(Int(sample) + ((unity / 2 - Int(sample) * Int(cut)) >> fraction_bits))
 }
 
 // Rounding can't lift a sample over the ceiling, if the gain is low enough for a peak that covers

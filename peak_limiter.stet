@@ -8,12 +8,17 @@
 //
 // The mean turns a sudden fall into a ramp. The delayed sample was in the window for every one of
 // those targets, so each of them is low enough for it, and so is their mean. Nothing is clipped.
+//
+// targets.stet does the first two steps, and delay.stet the third. Each can take one sample, or a
+// row of them at once, with exactly the same result.
 
 pub module
 
-import ./candidates { Candidates, Tick }
-import ./gain { Gain }
+import ./delay { Delay }
+import ./gain { Cut }
+import ./row
 import ./sliding_max
+import ./targets { Targets }
 
 pub type SlidingMax = sliding_max.SlidingMax
 
@@ -33,42 +38,48 @@ pub data Settings {
   release: Release,
 }
 
-// A sample in the delay, and the target that was set when it came in.
-type Slot { sample: i32, target: u32 where it <= gain.unity }
-
 // Limits one channel of audio.
 pub type Limiter {
   pub readonly settings: Settings,
-  decay: Gain,
-  peaks: Candidates,
-  tick: Tick,
-  slots: List<Slot>,
-  oldest: Size,
-  target: Gain,
-  target_sum: Int where 0 <= it <= 1 << 62,
-} where slots.size == settings.look_ahead + 1 and oldest < slots.size
+  targets: Targets,
+  delay: Delay,
+  cuts: [Cut; 2 * row.size] = [0; 2 * row.size],  // Scratch space for a row's targets.
+}
 
 // Makes a limiter that has heard only silence. This allocates all the memory that it will use.
 pub fn Limiter.new(settings: Settings) -> Limiter {
   length = settings.look_ahead + 1
   Limiter {
     settings,
-    decay: gain.decay_for(settings.release),
-    peaks: Candidates(length),
-    tick: 0,
-    slots: List.filled(length, Slot { sample: 0, target: gain.unity }),
-    oldest: 0,
-    target: gain.unity,
-    target_sum: length * gain.unity,
+    targets: Targets(settings.ceiling, length, settings.release),
+    delay: Delay(length),
   }
 }
 
+// A block is often part of a long recording, so it pays to ask for what follows it too.
+const prefetch_distance = 512
+const samples_per_cache_line = 16
+
 // Replaces a block of any size with the limited audio, which runs `look_ahead` samples behind it.
-pub fn Limiter.process(edit self, edit block: [i32]) {
+pub simd fn Limiter.process(edit self, edit block: [i32]) {
   claim never allocates
   claim never frees
 
-  for edit sample in block { sample = @step(sample) }
+  var at: Size = 0
+  while at < block.size {
+    if at + row.size <= block.size and @delay.can_step_row() {
+      @targets.step_row(block[at..at + row.size], edit @cuts)
+      row.store(edit block, at, @delay.step_row(row.load(block, at), row.load(@cuts, 0)))
+      for offset in 0..row.size by samples_per_cache_line {
+        block.prefetch(at + prefetch_distance + offset)
+      }
+
+      at += row.size
+    } else {
+      block[at] = @delay.step(block[at], @targets.step(block[at]))
+      at += 1
+    }
+  }
 }
 
 // Fills a block with the audio that's still delayed, as if the input had gone silent. At the end of
@@ -79,22 +90,4 @@ pub fn Limiter.drain(edit self, edit block: [i32]) {
 
   block.fill(0)
   @process(edit block)
-}
-
-inline fn Limiter.step(edit self, sample: i32) -> i32 {
-  ceiling = @settings.ceiling
-
-  // A sample that's within the ceiling can't lower a target, so it needn't be a candidate.
-  @peaks.expire(@tick)
-  if sample.abs() > ceiling { @peaks.add(sample.abs(), @tick) }
-  @tick = @tick +% 1
-
-  peak = @peaks.front()?.value else ceiling
-  @target = min(gain.for_peak(peak, ceiling), gain.recovered(@target, @decay))
-
-  @target_sum += @target - @slots[@oldest].target
-  @slots[@oldest] = Slot { sample, target: u32(@target) }
-  @oldest = if @oldest + 1 < @slots.size { @oldest + 1 } else { 0 }
-
-  gain.apply(@target_sum / @slots.size, @slots[@oldest].sample)
 }

@@ -1,3 +1,5 @@
+import random
+import ./demo/speech
 import ./plain
 
 // Generated look-aheads are short, so that generated audio gets through the delay.
@@ -79,6 +81,55 @@ test "the output is the same however the audio is cut" (blocks: List<List<i32>>,
   }
 
   expect output == output_for(blocks.flat_map(block => block), short.settings())
+}
+
+// The next two tests are long enough to go through the limiter in rows.
+
+test "speech is limited as the plain version says" {
+  boost = each(i32(2), 4)
+  input = speech.make(seconds: 1, seed: 1).map(sample => sample * boost)
+  expect not is_under(input, 29_204)
+  expect agrees_with_plain(input, Settings { ceiling: 29_204, look_ahead: 240, release: 4800 })
+}
+
+// A number from 1 to 2^31 - 1, which is as likely to have any number of bits as another.
+fn any_scale(edit rng: random.Rng) -> Int { 1 + rng.below((2 << rng.below(31)) - 1) }
+
+// Stretches of noise, steady levels and slopes, with many near ties around the ceiling and a peak.
+fn any_audio(edit rng: random.Rng, ceiling: Int) -> List<i32> {
+  peak = ceiling + any_scale(edit rng)
+  var audio = List<i32>()
+  for _ in 0..24 {
+    starts = [0, 0, ceiling, peak, peak - rng.below(1 + peak / 20), any_scale(edit rng)]
+    start = starts[rng.below(starts.size)]
+    slope = (rng.below(3) - 1) * (1 + (start >> rng.below(20)))
+    noise = if rng.chance(0.3) { 1 + (peak >> rng.below(12)) } else { 1 }
+    for at in 0..rng.below(if start == 0 { 200 } else { 20 }) {
+      value = (start + slope * at + rng.below(noise)) * if rng.chance(0.5) { 1 } else { -1 }
+      audio.push(i32(value.clamp(i32.min_value(), i32.max_value())))
+    }
+  }
+
+  audio
+}
+
+test "long audio in blocks of any size is limited as the plain version says" (seed: Int) {
+  var rng = random.new(seed)
+  ceiling = any_scale(edit rng)
+  look_aheads = [rng.below(4), row.size - 2 + rng.below(4), rng.below(200)]
+  look_ahead = look_aheads[rng.below(look_aheads.size)]
+  release = if rng.chance(0.5) { 1 + rng.below(5000) } else { any_scale(edit rng) }
+  input = any_audio(edit rng, ceiling)
+
+  var limiter = Limiter(Settings { ceiling, look_ahead, release }), output = copy input, at = 0
+  while at < output.size {
+    end = min(at + 1 + rng.below(500), output.size)
+    limiter.process(edit output[at..end])
+    at = end
+  }
+
+  expect output == plain.limited(input, ceiling, look_ahead, release)
+  expect is_under(output, ceiling)
 }
 
 // The tests below are about what a listener would notice. They don't depend on the plain version,
