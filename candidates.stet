@@ -48,9 +48,21 @@ pub inline fn Candidates.add(edit self, value: Int, tick: Tick) {
 }
 
 // Has the same effect as adding each value in turn, given the largest one and the first one's tick.
-pub inline fn Candidates.add_all(edit self, values: [Int], largest: Int, tick: Tick) {
+// It works from the newest back, so it can skip the values that a later one would evict.
+pub simd fn Candidates.add_all(edit self, values: [Int], largest: Int, tick: Tick) {
   @evict(largest)
-  @count += store_survivors(edit @ring, @slot(@count), values, largest, tick +% u64(@ring.size))
+  var end = @count, at = values.size - 1
+  loop {
+    value = values[at]
+    @ring[@slot(end)] = Candidate { value, expires: tick +% u64(at + @ring.size) }
+    end += 1
+    if value == largest { break }
+    at = last_above(values[..at], value)
+  }
+
+  // They went in newest first.
+  for i in 0..(end - @count) / 2 { @ring.swap(@slot(@count + i), @slot(end - 1 - i)) }
+  @count = end
 }
 
 // Evicts the candidates that are no larger than `value`, from the back.
@@ -66,38 +78,11 @@ inline fn Candidates.evict(edit self, value: Int) {
 }
 
 // Where in the ring to find the candidate that's `offset` places behind the front.
-fn Candidates.slot(self, offset: Size) -> Size { wrapped(@first + offset, @ring.size) }
+fn Candidates.slot(self, offset: Size) -> Size {
+  require offset <= @ring.size
 
-fn wrapped(at: Int, size: Size) -> Size {
-  require 0 <= at < 2 * size
-
-  if at < size { at } else { at - size }
-}
-
-// Stores the values that no later one evicts, from slot `start` on, and returns how many there are.
-// `expires` is when the first value would. It works from the newest back, to skip the rest quickly.
-simd fn store_survivors(
-  edit ring: [Candidate],
-  start: Size,
-  values: [Int],
-  largest: Int,
-  expires: Tick,
-) -> Size {
-  var count = 0, at = values.size - 1
-  loop {
-    value = values[at]
-    ring[wrapped(start + count, ring.size)] = Candidate { value, expires: expires +% u64(at) }
-    count += 1
-    if value == largest { break }
-    at = last_above(values[..at], value)
-  }
-
-  // They went in newest first.
-  for i in 0..count / 2 {
-    ring.swap(wrapped(start + i, ring.size), wrapped(start + count - 1 - i, ring.size))
-  }
-
-  count
+  at = @first + offset
+  if at < @ring.size { at } else { at - @ring.size }
 }
 
 // Finds the last value that's above `floor`. There has to be one.

@@ -12,7 +12,7 @@ import ./candidates { Candidates, Tick }
 pub type Length = Size where it >= 1
 
 // A batch of this size stays in the processor's fastest cache.
-const max_batch_size = 2048
+const max_batch_size = 4096
 
 pub type SlidingMax {
   candidates: Candidates,
@@ -47,6 +47,8 @@ pub fn SlidingMax.push(edit self, value: Int) -> Int {
   claim never allocates
   claim never frees
 
+  // package.counts tells the compiler that both tests are seldom true. It would have no counts for
+  // an `inline fn`, and this is small enough to be inlined anyway.
   if @waiting == @due { @catch_up() }
 
   @batch[@waiting] = value
