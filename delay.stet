@@ -18,7 +18,7 @@ pub type Delay {
   capacity: Size,
   next: Size = 0,
   cut_sum: Int where 0 <= it <= 1 << 62,  // The sum of the last `length` cuts.
-}
+} where next < capacity
 
 pub fn Delay.new(length: Length) -> Delay {
   capacity = (length + row.size).round_up(row.size)
@@ -42,8 +42,10 @@ pub inline fn Delay.step(edit self, sample: i32, cut: Cut) -> i32 {
   gain.apply((@length * unity - @cut_sum) / @length, delayed)
 }
 
+pub fn Delay.steps_before_wrap(self) -> Int { @capacity - @next }
+
 pub fn Delay.can_step_row(self) -> Bool {
-  @next + row.size <= @capacity and @length <= max_row_length
+  @steps_before_wrap() >= row.size and @length <= max_row_length
 }
 
 // Has the same effect as a step for each sample.

@@ -50,7 +50,7 @@ pub fn apply(gain: Gain, sample: i32) -> i32 {
 
 // `apply`, in a form that only multiplies 32-bit numbers.
 pub fn apply_cut(cut: Cut, sample: i32) -> i32 {
-  tested claim result == apply(unity - Int(cut), sample)
+  claim result == apply(unity - Int(cut), sample)
 
   i32(Int(sample) + ((unity / 2 - Int(sample) * Int(cut)) >> fraction_bits))
 }

@@ -56,15 +56,33 @@ pub fn Limiter.new(settings: Settings) -> Limiter {
   }
 }
 
+// Replaces a block of any size with the limited audio, which runs `look_ahead` samples behind it.
+pub fn Limiter.process(edit self, edit block: [i32]) {
+  claim never allocates
+  claim never frees
+
+  if block.size < row.size { @process_singly(edit block) } else { @process_rows(edit block) }
+}
+
+// Fills a block with the audio that's still delayed, as if the input had gone silent. At the end of
+// a recording, drain `look_ahead` samples to get the rest of it.
+pub fn Limiter.drain(edit self, edit block: [i32]) {
+  claim never allocates
+  claim never frees
+
+  block.fill(0)
+  @process(edit block)
+}
+
+fn Limiter.process_singly(edit self, edit block: [i32]) {
+  for edit sample in block { sample = @delay.step(sample, @targets.step(sample)) }
+}
+
 // A block is often part of a long recording, so it pays to ask for what follows it too.
 const prefetch_distance = 512
 const samples_per_cache_line = 16
 
-// Replaces a block of any size with the limited audio, which runs `look_ahead` samples behind it.
-pub simd fn Limiter.process(edit self, edit block: [i32]) {
-  claim never allocates
-  claim never frees
-
+simd fn Limiter.process_rows(edit self, edit block: [i32]) {
   var at: Size = 0
   while at < block.size {
     if at + row.size <= block.size and @delay.can_step_row() {
@@ -76,18 +94,9 @@ pub simd fn Limiter.process(edit self, edit block: [i32]) {
 
       at += row.size
     } else {
-      block[at] = @delay.step(block[at], @targets.step(block[at]))
-      at += 1
+      end = min(at + @delay.steps_before_wrap(), block.size)
+      @process_singly(edit block[at..end])
+      at = end
     }
   }
-}
-
-// Fills a block with the audio that's still delayed, as if the input had gone silent. At the end of
-// a recording, drain `look_ahead` samples to get the rest of it.
-pub fn Limiter.drain(edit self, edit block: [i32]) {
-  claim never allocates
-  claim never frees
-
-  block.fill(0)
-  @process(edit block)
 }

@@ -27,7 +27,7 @@ pub fn Release.new(samples: Int) -> Release {
 
 // The cut one sample later.
 pub fn Release.next(self, cut: Cut) -> Cut {
-  tested claim unity - Int(result) == gain.recovered(unity - Int(cut), @decay)
+  claim unity - Int(result) == gain.recovered(unity - Int(cut), @decay)
 
   i32((Int(cut) * Int(@decay)) >> fraction_bits)
 }
@@ -68,7 +68,7 @@ pub inline fn Release.fill(self, edit out: [Cut], count: Size, cut: Cut, floor: 
 inline fn Release.row_after(self, cut: Cut) -> [i32; row.size] {
   decay = u32(@decay)
   var falls = @guess_falls(cut), cuts = [i32(0); row.size]
-  loop {
+  for _ in 0..=row.size {
     totals = running_totals(falls)
     var errors = [i32(0); row.size], any_error = i32(0)
     for k in 0..row.size { cuts[k] = cut -% totals[k] }
@@ -81,6 +81,8 @@ inline fn Release.row_after(self, cut: Cut) -> [i32; row.size] {
     if any_error == 0 { return cuts }
     for k in 0..row.size { falls[k] = falls[k] +% errors[k] }
   }
+
+  panic("each pass mends a lane")
 }
 
 // Adding this to a small float rounds it to a whole number, and leaves that in the low bits.
