@@ -9,10 +9,11 @@ const size = seconds * sample_rate
 const ceiling = 29_204
 
 // Each run should take under a second. This leaves room for a slow and busy machine, but not for a
-// scan of the longer window, which would take many minutes.
+// scan of a long window, which would take many minutes.
 const time_limit = 20s
 
-const look_aheads = [sample_rate / 200, 10 * sample_rate]
+// The last is the longest that the vector code takes.
+const look_aheads = [sample_rate / 200, 10 * sample_rate, 999_999]
 
 data Broken { rule: Text }
 
@@ -51,6 +52,11 @@ fn time_limiter(input: [i32], look_ahead: Size) -> Duration {
   var fresh = Limiter(settings), whole = copy input
   fresh.process(edit whole)
   if whole != in_blocks { fail Broken { rule: "blocks make no difference" } }
+
+  // Blocks this short are limited a sample at a time, so this checks the vector code.
+  var singly = Limiter(settings), in_short_blocks = copy input
+  for at in 0..size by 48 { singly.process(edit in_short_blocks[at..min(at + 48, size)]) }
+  if whole != in_short_blocks { fail Broken { rule: "short blocks make no difference" } }
   elapsed
 }
 
