@@ -1,6 +1,10 @@
 # Notes
 
 ## Open questions
+- SPEC.md says that "each new sample evicts the quieter ones from the back". That's taken to name
+  the method, and not the moment. A `SlidingMax` does its evictions a batch at a time, and the
+  limiter only gives its deque the samples that could lower the gain. The answers are the same.
+  Does every sample have to enter the ring as it arrives? That would take about five times as long.
 - SPEC.md doesn't mention channels, so a limiter takes one. Two limiters on a stereo pair turn each
   side down separately, which can move a voice sideways. Should channels be linked?
 - "No output sample exceeds the ceiling" is taken to be about the samples themselves, in both

@@ -50,17 +50,37 @@ For each sample, the limiter sets a target: the gain that brings the loudest of 
 a lone peak, which lands on the ceiling without being clipped, and then recovers exponentially. At
 most `look_ahead + 22 * release` samples after the last peak, the audio is untouched again.
 
-## Speed
-These are the times for twenty minutes at 48 kHz (57.6 million samples), on one core of an AMD
-EPYC. test/twenty_minutes.sh measures them.
+## Speed and memory
+These are the times for twenty minutes at 48 kHz (57.6 million samples), on one core of an Intel
+Xeon with AVX-512. With only AVX2, the limiter takes about 1.6 times as long on speech.
+
+bench/episodes.stet limits made-up speech in blocks of 256, and meters it:
+
+| Episode | Limiter, 5 ms look-ahead | Maximum alone, 300 ms |
+|-|-|-|
+| Only the shouts pass the ceiling | 43 ms | 67 ms |
+| Turned up 12 dB | 66 ms | 66 ms |
+
+test/twenty_minutes.sh tries other windows, and harder audio:
 
 | Audio | Limiter, 5 ms look-ahead | Limiter, 10 s | Maximum alone, 5 ms | Maximum alone, 10 s |
 |-|-|-|-|-|
-| Made-up speech | 0.3 s | 0.4 s | 0.2 s | 0.2 s |
-| Loud noise | 0.8 s | 0.7 s | 0.5 s | 0.5 s |
-| One long falling run | 0.4 s | 0.4 s | 0.15 s | 0.17 s |
+| Made-up speech | 0.04 s | 0.04 s | 0.11 s | 0.07 s |
+| Loud noise | 0.9 s | 0.9 s | 0.11 s | 0.06 s |
+| One long falling run | 0.4 s | 0.4 s | 0.26 s | 0.29 s |
 
-The cost is amortised: a peak that ends a long falling run evicts up to a whole window in one call.
+- The limiter works on 64 samples at a time, so blocks that are a multiple of 64 are fastest. With
+  shorter blocks, or a look-ahead of a million or more, speech takes about 0.4 s.
+- A `SlidingMax` hands values to its deque in batches of up to 4,096. That doesn't pay for a window
+  of only a few values, which takes up to 0.5 s.
+- The cost is amortised: one `push` may go through a batch, and a peak that ends a long falling run
+  evicts up to a whole window in one call.
+- A `SlidingMax` allocates 16 bytes for each value that it covers, and up to 32 KB for its batch. A
+  limiter with a 5 ms look-ahead takes about 8 KB.
+
+package.counts tells the compiler which branches are common, and only affects speed. After changing
+the busiest code, take it again with
+`stet build bench/episodes.stet --for-package --profile -- tmp/episodes`, which takes some minutes.
 
 ## What's proved, and what's tested
 Proved:
@@ -69,16 +89,21 @@ Proved:
   after rounding. That the limiter always uses such a gain is only tested.
 - Scaling never turns a sample up or flips it, and full gain leaves it exactly as it was.
 - Each step of the release raises a gain that isn't yet full.
+- The 32-bit forms of scaling one sample and of one step of the release give the same answers as
+  those above.
 
 Checked by the compiler: `push`, `process` and `drain` never allocate or free memory.
 
 Only tested:
-- The maximum equals a scan of the window, including with ties and a full ring.
+- The maximum equals a scan of the window, including with ties and a full ring. A batch leaves the
+  same candidates as its values would one at a time.
 - No output sample exceeds the ceiling, and the output is the same however the audio is cut.
 - The output equals that of a plain version which scans (plain.tests).
+- Taking 64 samples at once gives exactly what single steps do. That covers which samples skip the
+  deque, the release, and the mean, which is divided in floating point.
 - Quiet audio is only delayed, the loudest sample is turned down no more than it needs, and the gain
   moves by at most 1/(`look_ahead` + 1) from one sample to the next.
 - Twenty minutes take seconds, with a short window or one that's 2,000 times as long.
 
 Checked at run time, where only a bug in this package could cause a panic: the ring never overflows,
-and peaks, gains and their sum stay in range.
+its front never outstays the window, and peaks, gains and their sum stay in range.
