@@ -132,6 +132,49 @@ test "long audio in blocks of any size is limited as the plain version says" (se
   expect is_under(output, ceiling)
 }
 
+test "a lesser peak that outlasts a greater one by most of a 50 ms window is still limited" {
+  var input = List.filled(5000, i32(0))
+  input[10] = 60_000
+  input[2000] = 56_000
+  output = undelayed(input, Settings { ceiling: 29_204, look_ahead: 2400, release: 4800 })
+  expect output[10] == 29_204 and is_under(output, 29_204)
+}
+
+// A steady level at the ceiling, which shows every change of gain, with a few peaks. Each is a
+// little lower than the last, so whether it matters depends on how far the gain has recovered.
+fn with_fading_peaks(edit rng: random.Rng, ceiling: Int, look_ahead: Int) -> List<i32> {
+  var audio = List.filled(2 * look_ahead + 500, i32(ceiling)), peak = 2 * ceiling, at = 0
+  for _ in 0..4 {
+    at += 1 + rng.below(look_ahead / 2)
+    audio[at] = i32(if rng.chance(0.5) { peak } else { -peak })
+    peak -= rng.below(1 + (peak >> (2 + rng.below(12))))
+  }
+
+  audio
+}
+
+fn limits_fading_peaks(seed: Int, look_ahead: Int) -> Bool {
+  var rng = random.new(seed)
+  (ceiling, release) = (1 << 29, look_ahead << rng.below(8))
+  input = with_fading_peaks(edit rng, ceiling, look_ahead)
+  var limiter = Limiter(Settings { ceiling, look_ahead, release }), output = copy input
+  for at in 0..output.size by 1000 {
+    limiter.process(edit output[at..min(at + 1000, output.size)])
+  }
+
+  output == plain.limited_sparsely(input, ceiling, look_ahead, release)
+    and is_under(output, ceiling)
+}
+
+test "look-aheads of 5 to 200 ms are limited as the plain version says" (seed: Int) {
+  expect limits_fading_peaks(seed, 240 + random.new(seed).below(9360))
+}
+
+test "look-aheads on both sides of the longest that takes rows are limited the same way" {
+  set_time_limit(120s)
+  expect limits_fading_peaks(1, each(65_536, 999_999, 1_000_000))
+}
+
 // The tests below are about what a listener would notice. They don't depend on the plain version,
 // which would share a mistake in the design.
 

@@ -20,3 +20,31 @@ pub fn limited(input: [i32], ceiling: Int, look_ahead: Int, release: Int) -> Lis
 
   output
 }
+
+// The same for a long look-ahead, where scanning would take hours. It only scans the samples that
+// pass the ceiling, so there should be few of those, and takes each mean from running totals.
+pub fn limited_sparsely(input: [i32], ceiling: Int, look_ahead: Int, release: Int) -> List<i32> {
+  kept = full - full.ceil_div(release)
+  var target = full, totals = List.filled_by(look_ahead + 1, count => count * full)
+  var loud = List<Int>(), output = List<i32>()
+  for at, sample in input {
+    if Int(sample).abs() > ceiling { loud.push(at) }
+    target = full - (full - target) * kept / full
+    for peak_at in loud {
+      if at - peak_at > look_ahead { continue }
+      target = min(target, ceiling * full / Int(input[peak_at]).abs())
+    }
+
+    totals.push(totals[at + look_ahead] + target)
+    mean = (totals[at + look_ahead + 1] - totals[at]) / (look_ahead + 1)
+    delayed = if at < look_ahead { 0 } else { Int(input[at - look_ahead]) }
+    output.push(i32((2 * delayed * mean + full).floor_div(2 * full)))
+  }
+
+  output
+}
+
+test "the two plain versions agree" (input: List<i32>, ceiling: u16, look_ahead: u8, release: u16) {
+  expect limited_sparsely(input, 1 + Int(ceiling), look_ahead % 8, 1 + Int(release))
+    == limited(input, 1 + Int(ceiling), look_ahead % 8, 1 + Int(release))
+}
