@@ -1,8 +1,8 @@
 fn Candidates.list(self) -> List<Candidate> { List.filled_by(@count, i => @ring[@slot(i)]) }
 
 fn Candidates.push(edit self, value: Int, tick: Int) {
-  @expire(u64(tick))
-  @add(value, u64(tick))
+  @expire(u64(tick), proof_only(Place { at: tick }))
+  @add(value, u64(tick), proof_only(Place { at: tick }))
 }
 
 test "a falling run fills the ring, laps it, and is then evicted by one peak" {
@@ -30,7 +30,7 @@ test "a batch leaves the same candidates as its values do one at a time" (
   for tick, value in earlier { singly.push(value, tick) }
 
   var batched = copy singly
-  batched.add_all(batch, largest, u64(earlier.size))
+  batched.add_all(batch, largest, u64(earlier.size), proof_only(Place { at: earlier.size }))
   for at, value in batch { singly.push(value, earlier.size + at) }
   expect batched.list() == singly.list()
 }

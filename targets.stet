@@ -3,6 +3,7 @@
 
 import masks
 import ./candidates { Candidates, Tick }
+import ./queue { Place, is_within, tick_of }
 import ./gain { Cut, Level, unity }
 import ./release { Release }
 import ./row
@@ -15,8 +16,11 @@ pub type Targets {
   peaks: Candidates,
   tick: Tick = 0,
   floor: Cut = 0,  // The cut that the window's peak needs.
-  cut: Cut = 0,    // The latest target.
+  cut: Cut = 0,  // The latest target.
+  pub readonly now: ProofOnly<Place> = proof_only(Place { at: 0 }),  // The next sample's position.
 }
+  claim @peaks.length() == @length and @tick == tick_of(@now.at)
+  claim is_within(@peaks.queue, @now.at - @length, @now.at)
 
 // `length` is how many samples the window covers.
 pub fn Targets.new(ceiling: Level, length: Size, release_time: Int) -> Targets {
@@ -53,6 +57,7 @@ pub inline fn Targets.step_row(edit self, samples: [i32], edit cuts: [Cut; 2 * r
     } else {
       @cut = @release.fill(edit cuts[lane..lane + row.size], calm, @cut, @floor)
       @tick = @tick +% u64(calm)
+      @now = proof_only(Place { at: @now.at + calm })
       lane += calm
     }
   }
@@ -62,13 +67,14 @@ pub inline fn Targets.step_row(edit self, samples: [i32], edit cuts: [Cut; 2 * r
 inline fn Targets.step_ignoring(edit self, harmless: Int, sample: i32) -> Cut {
   is_loud = sample.abs() > harmless
   if is_loud or @peaks.front()?.expires == @tick {
-    @peaks.expire(@tick)
-    if is_loud { @peaks.add(sample.abs(), @tick) }
+    @peaks.expire(@tick, @now)
+    if is_loud { @peaks.add(sample.abs(), @tick, @now) }
     peak = @peaks.front()?.value else @ceiling
     @floor = i32(unity - gain.for_peak(peak, @ceiling))
   }
 
   @tick = @tick +% 1
+  @now = proof_only(Place { at: @now.at + 1 })
   @cut = max(@floor, @release.next(@cut))
   @cut
 }
