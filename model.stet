@@ -1,0 +1,159 @@
+// What the limiter should give back, as README.md describes it. This is only for proofs, and shares
+// no code with the real one.
+
+part proofs/model
+
+// The gain that leaves a sample as it is.
+pub const full = 2_147_483_648
+
+// Some audio, and the settings that it's limited with. The window covers `length` samples.
+pub spec data Recording { samples: List<i32>, ceiling: Int, length: Int, release: Int }
+  where ceiling >= 1 and length >= 1 and release >= 1
+
+// There's silence before the start.
+pub spec fn Recording.sample(self, at: Int) -> i32 {
+  if 0 <= at < @samples.size { @samples[at] } else { 0 }
+}
+
+// The largest gain that keeps a level within the ceiling.
+pub spec fn allowed(level: Int, ceiling: Int) -> Int {
+  opaque
+
+  require ceiling >= 1
+  claim 0 <= result <= full
+  claim if level <= ceiling { result == full }
+  claim if level <= full { result >= 1 }
+
+  if level <= ceiling { full } else { ceiling * full / level }
+}
+
+// The gain one sample later, which has risen by 1/`release` of the way to full.
+pub spec fn risen(gain: Int, release: Int) -> Int {
+  opaque
+
+  require 0 <= gain <= full, release >= 1
+  claim gain <= result <= full
+
+  full - (full - gain) * (full - full.ceil_div(release)) / full
+}
+
+pub spec fn Recording.allowed_by(self, at: Int) -> Int { allowed(Int(@sample(at)).abs(), @ceiling) }
+
+// The largest gain that's allowed by every sample from `from` up to `to`.
+pub spec fn Recording.allowed_by_all(self, from: Int, to: Int) -> Int {
+  opaque
+
+  claim 1 <= result <= full
+  claim every at in from..to { result <= @allowed_by(at) }
+  claim result == full or any at in from..to { result == @allowed_by(at) }
+  decreases to - from
+
+  if from >= to { full } else { min(@allowed_by_all(from, to - 1), @allowed_by(to - 1)) }
+}
+
+// The target that's set as the sample at `at` comes in.
+pub spec fn Recording.target(self, at: Int) -> Int {
+  opaque
+
+  claim 1 <= result <= full
+  claim if at < 0 { result == full }
+  decreases at + 1
+
+  if at < 0 { return full }
+  min(@allowed_by_all(at + 1 - @length, at + 1), risen(@target(at - 1), @release))
+}
+
+// The sum of the targets from `from` up to `to`.
+pub spec fn Recording.total(self, from: Int, to: Int) -> Int {
+  opaque
+
+  claim if from <= to { to - from <= result <= (to - from) * full }
+  decreases to - from
+
+  if from >= to { 0 } else { @total(from, to - 1) + @target(to - 1) }
+}
+
+// The mean of the last `length` targets.
+pub spec fn Recording.gain(self, at: Int) -> Int {
+  opaque
+
+  claim 1 <= result <= full
+
+  @total(at + 1 - @length, at + 1) / @length
+}
+
+// Rounds to the nearest, and a half up.
+pub spec fn scaled(sample: Int, gain: Int) -> Int {
+  opaque
+  (2 * sample * gain + full).floor_div(2 * full)
+}
+
+// The sample that leaves as the one at `at` comes in.
+pub spec fn Recording.delayed(self, at: Int) -> i32 { @sample(at + 1 - @length) }
+
+pub spec fn Recording.output(self, at: Int) -> Int { scaled(@delayed(at), @gain(at)) }
+
+// Whether `longer` is this recording, carried on.
+pub spec fn Recording.leads_to(self, longer: Recording) -> Bool {
+  @samples.is_prefix_of(longer.samples)
+    and @ceiling == longer.ceiling
+    and @length == longer.length
+    and @release == longer.release
+}
+
+// No sample comes out louder than the ceiling.
+pub proof fn stays_under_ceiling(audio: Recording, at: Int) {
+  claim -audio.ceiling <= audio.output(at) <= audio.ceiling
+
+  from = at + 1 - audio.length
+  prove every later in from..at + 1 { audio.target(later) <= audio.allowed_by(from) } by {
+    target_is_allowed(audio, from, later)
+  }
+
+  gain_is_between(audio, at, 0, audio.allowed_by(from))
+  allowed_gain_is_safe(audio.delayed(at), audio.gain(at), audio.ceiling)
+}
+
+// No sample is turned up or flipped.
+pub proof fn only_turns_down(audio: Recording, at: Int) {
+  claim min(audio.delayed(at), 0) <= audio.output(at) <= max(audio.delayed(at), 0)
+
+  scaling_turns_down(audio.delayed(at), audio.gain(at))
+}
+
+// Until a sample passes the ceiling, the audio is only delayed.
+pub proof fn leaves_quiet_audio(audio: Recording, at: Int) {
+  require every earlier in 0..at + 1 { Int(audio.sample(earlier)).abs() <= audio.ceiling }
+  claim audio.output(at) == audio.delayed(at)
+
+  prove every earlier in at + 1 - audio.length..at + 1 { audio.target(earlier) == full } by {
+    quiet_target_is_full(audio, earlier)
+  }
+
+  gain_is_between(audio, at, full, full)
+  scaling_turns_down(audio.delayed(at), full)
+}
+
+// From one sample to the next, the gain moves by at most 1/`length` of full gain, rounded up.
+pub proof fn never_jumps(audio: Recording, at: Int) {
+  claim (audio.gain(at) - audio.gain(at - 1)).abs() <= full.ceil_div(audio.length)
+
+  total_slides(audio, at - audio.length, at)
+  quotients_are_close(
+    audio.total(at - audio.length, at),
+    audio.total(at + 1 - audio.length, at + 1),
+    audio.length,
+  )
+  unfold audio.gain(at)
+  unfold audio.gain(at - 1)
+}
+
+// What has come out doesn't depend on what comes in later.
+pub proof fn ignores_the_future(audio: Recording, longer: Recording, at: Int) {
+  require audio.leads_to(longer), at < audio.samples.size
+  claim longer.output(at) == audio.output(at)
+
+  same_total(audio, longer, at + 1 - audio.length, at + 1)
+  unfold audio.gain(at)
+  unfold longer.gain(at)
+}

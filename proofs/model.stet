@@ -1,0 +1,99 @@
+part of model
+
+pub proof fn target_is_allowed(audio: Recording, from: Int, at: Int) {
+  require from <= at < from + audio.length
+  claim audio.target(at) <= audio.allowed_by(from)
+
+  unfold audio.target(at)
+}
+
+proof fn total_is_between(audio: Recording, from: Int, to: Int, low: Int, high: Int) {
+  require from <= to, every at in from..to { low <= audio.target(at) <= high }
+  claim (to - from) * low <= audio.total(from, to) <= (to - from) * high
+  decreases to - from
+
+  if from < to { total_is_between(audio, from, to - 1, low, high) }
+  unfold audio.total(from, to)
+}
+
+proof fn gain_is_between(audio: Recording, at: Int, low: Int, high: Int) {
+  require every earlier in at + 1 - audio.length..at + 1 { low <= audio.target(earlier) <= high }
+  claim low <= audio.gain(at) <= high
+
+  total_is_between(audio, at + 1 - audio.length, at + 1, low, high)
+  unfold audio.gain(at)
+}
+
+pub proof fn total_slides(audio: Recording, from: Int, to: Int) {
+  require from <= to
+  claim audio.total(from + 1, to + 1)
+    == audio.total(from, to) - audio.target(from) + audio.target(to)
+  decreases to - from
+
+  if from < to { total_slides(audio, from, to - 1) }
+  unfold audio.total(from, to)
+  unfold audio.total(from + 1, to + 1)
+}
+
+proof fn allowed_gain_is_safe(sample: Int, gain: Int, ceiling: Int) {
+  require ceiling >= 1, 0 <= gain <= allowed(sample.abs(), ceiling)
+  claim -ceiling <= scaled(sample, gain) <= ceiling
+
+  unfold allowed(sample.abs(), ceiling)
+  prove sample.abs() * gain <= ceiling * full
+  unfold scaled(sample, gain)
+}
+
+proof fn scaling_turns_down(sample: Int, gain: Int) {
+  require 0 <= gain <= full
+  claim min(sample, 0) <= scaled(sample, gain) <= max(sample, 0)
+  claim if gain == full { scaled(sample, gain) == sample }
+
+  unfold scaled(sample, gain)
+}
+
+proof fn quiet_target_is_full(audio: Recording, at: Int) {
+  require every earlier in 0..at + 1 { Int(audio.sample(earlier)).abs() <= audio.ceiling }
+  claim audio.target(at) == full
+  decreases at + 1
+
+  if at >= 0 { quiet_target_is_full(audio, at - 1) }
+  unfold audio.target(at)
+}
+
+proof fn quotients_are_close(a: Int, b: Int, length: Int) {
+  require a >= 0, b >= 0, length >= 1, (a - b).abs() <= full
+  claim (a / length - b / length).abs() <= full.ceil_div(length)
+}
+
+proof fn same_allowed(audio: Recording, longer: Recording, from: Int, to: Int) {
+  require audio.leads_to(longer), to <= audio.samples.size
+  claim longer.allowed_by_all(from, to) == audio.allowed_by_all(from, to)
+  decreases to - from
+
+  if from < to { same_allowed(audio, longer, from, to - 1) }
+  unfold audio.allowed_by_all(from, to)
+  unfold longer.allowed_by_all(from, to)
+}
+
+pub proof fn same_target(audio: Recording, longer: Recording, at: Int) {
+  require audio.leads_to(longer), at < audio.samples.size
+  claim longer.target(at) == audio.target(at)
+  decreases at + 1
+
+  if at >= 0 { same_target(audio, longer, at - 1) }
+  same_allowed(audio, longer, at + 1 - audio.length, at + 1)
+  unfold audio.target(at)
+  unfold longer.target(at)
+}
+
+pub proof fn same_total(audio: Recording, longer: Recording, from: Int, to: Int) {
+  require audio.leads_to(longer), to <= audio.samples.size
+  claim longer.total(from, to) == audio.total(from, to)
+  decreases to - from
+
+  if from < to { same_total(audio, longer, from, to - 1) }
+  same_target(audio, longer, to - 1)
+  unfold audio.total(from, to)
+  unfold longer.total(from, to)
+}
