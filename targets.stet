@@ -21,6 +21,7 @@ pub type Targets {
 }
   claim @peaks.length() == @length and @tick == tick_of(@now.at)
   claim is_within(@peaks.queue, @now.at - @length, @now.at)
+  claim @floor <= @cut
 
 // `length` is how many samples the window covers.
 pub fn Targets.new(ceiling: Level, length: Size, release_time: Int) -> Targets {
