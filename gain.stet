@@ -1,6 +1,8 @@
 // The arithmetic of gains. They're fixed-point numbers, so a running sum of them never drifts, and
 // every machine gives the same samples.
 
+import ./model
+
 pub const fraction_bits = 31
 
 // The gain that leaves a sample as it is. It's large enough that the loudest sample can be brought
@@ -19,6 +21,7 @@ pub type Level = Int where 1 <= it <= 1 << 31
 pub fn for_peak(peak: Level, ceiling: Level) -> Gain {
   claim result * peak <= ceiling * unity
   claim result == unity or (result + 1) * peak > ceiling * unity
+  claim result == model.allowed(peak, ceiling) by { unfold model.allowed(peak, ceiling) }
 
   if peak <= ceiling { unity } else { ceiling * unity / peak }
 }

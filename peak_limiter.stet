@@ -16,6 +16,7 @@ pub module
 
 import ./delay { Delay }
 import ./gain { Cut }
+import ./model { Recording }
 import ./row
 import ./sliding_max
 import ./targets { Targets }
@@ -41,27 +42,48 @@ pub data Settings {
 // Limits one channel of audio.
 pub type Limiter {
   pub readonly settings: Settings,
-  targets: Targets,
-  delay: Delay,
-  cuts: [Cut; 2 * row.size] = [0; 2 * row.size],  // Scratch space for a row's targets.
+  stages: Stages,
+  pub readonly heard: ProofOnly<List<i32>> = proof_only([]),  // Every sample that has come in.
+}
+  claim @stages.follows(recording(@heard, @settings), @heard.size)
+
+spec fn recording(samples: [i32], settings: Settings) -> Recording {
+  Recording {
+    samples,
+    ceiling: settings.ceiling,
+    length: settings.look_ahead + 1,
+    release: settings.release,
+  }
 }
 
 // Makes a limiter that has heard only silence. This allocates all the memory that it will use.
 pub fn Limiter.new(settings: Settings) -> Limiter {
+  claim result.settings == settings and result.heard.size == 0
+
   length = settings.look_ahead + 1
-  Limiter {
-    settings,
+  stages = Stages {
     targets: Targets(settings.ceiling, length, settings.release),
     delay: Delay(length),
   }
+
+  Limiter { settings, stages }
 }
 
 // Replaces a block of any size with the limited audio, which runs `look_ahead` samples behind it.
 pub fn Limiter.process(edit self, edit block: [i32]) {
+  claim @heard == old @heard + old block and @settings == old @settings
   claim never allocates
   claim never frees
 
-  if block.size < row.size { @process_singly(edit block) } else { @process_rows(edit block) }
+  audio: ProofOnly<Recording> = proof_only(recording(@heard + block, @settings))
+  proof @stages.targets.follows_longer(recording(@heard, @settings), audio)
+  if block.size < row.size {
+    @stages.process_singly(edit block, audio)
+  } else {
+    @stages.process_rows(edit block, audio)
+  }
+
+  @heard = proof_only(audio.samples)
 }
 
 // Fills a block with the audio that's still delayed, as if the input had gone silent. At the end of
@@ -74,19 +96,50 @@ pub fn Limiter.drain(edit self, edit block: [i32]) {
   @process(edit block)
 }
 
-fn Limiter.process_singly(edit self, edit block: [i32]) {
-  for edit sample in block { sample = @delay.step(sample, @targets.step(sample)) }
+type Stages {
+  targets: Targets,
+  delay: Delay,
+  cuts: [Cut; 2 * row.size] = [0; 2 * row.size],  // Scratch space for a row's targets.
+}
+
+spec fn Stages.now(self) -> Int { @targets.now.at }
+
+// Whether both stages are where the model says they should be, having taken `audio` up to `now`.
+spec fn Stages.follows(self, audio: Recording, now: Int) -> Bool {
+  @targets.follows(audio) and @targets.now.at == now
+}
+
+spec fn is_input(block: [i32], audio: Recording, start: Int, from: Int) -> Bool {
+  every k in max(from, 0)..block.size { block[k] == audio.sample(start + k) }
+}
+
+fn Stages.process_singly(edit self, edit block: [i32], audio: ProofOnly<Recording>) {
+  spec start = old @now()
+  proved require @follows(audio, start), is_input(block, audio, start, 0)
+  claim @follows(audio, start + block.size)
+
+  for at in 0..block.size {
+    invariant @follows(audio, start + at) and is_input(block, audio, start, at)
+
+    block[at] = @delay.step(block[at], @targets.step(block[at], audio))
+  }
 }
 
 // A block is often part of a long recording, so it pays to ask for what follows it too.
 const prefetch_distance = 512
 const samples_per_cache_line = 16
 
-simd fn Limiter.process_rows(edit self, edit block: [i32]) {
+simd fn Stages.process_rows(edit self, edit block: [i32], audio: ProofOnly<Recording>) {
+  spec start = old @now()
+  proved require @follows(audio, start), is_input(block, audio, start, 0)
+  claim @follows(audio, start + block.size)
+
   var at: Size = 0
   while at < block.size {
+    invariant at <= block.size and @follows(audio, start + at) and is_input(block, audio, start, at)
+
     if at + row.size <= block.size and @delay.can_step_row() {
-      @targets.step_row(block[at..at + row.size], edit @cuts)
+      @targets.step_row(block[at..at + row.size], edit @cuts, audio)
       row.store(edit block, at, @delay.step_row(row.load(block, at), row.load(@cuts, 0)))
       for offset in 0..row.size by samples_per_cache_line {
         block.prefetch(at + prefetch_distance + offset)
@@ -95,7 +148,7 @@ simd fn Limiter.process_rows(edit self, edit block: [i32]) {
       at += row.size
     } else {
       end = min(at + @delay.steps_before_wrap(), block.size)
-      @process_singly(edit block[at..end])
+      @process_singly(edit block[at..end], audio)
       at = end
     }
   }

@@ -1,16 +1,21 @@
 // Sets a target gain for each sample that comes in: low enough for the window's peak, and rising no
 // faster than the release allows.
 
+part proofs/targets
+
 import masks
 import ./candidates { Candidates, Tick }
-import ./queue { Place, is_within, tick_of }
+import ./model { Recording, allowed, risen }
+import ./queue { Entry, Place, covers, is_ordered, is_within, tick_of }
 import ./gain { Cut, Level, unity }
 import ./release { Release }
 import ./row
 
+type Length = u32 where 1 <= it <= 1 << 31
+
 pub type Targets {
   ceiling: Level,
-  length: u32,
+  length: Length,
   release: Release,
   // The window's sliding maximum. It's only given the samples that could lower a target.
   peaks: Candidates,
@@ -21,12 +26,27 @@ pub type Targets {
 }
   claim @peaks.length() == @length and @tick == tick_of(@now.at)
   claim is_within(@peaks.queue, @now.at - @length, @now.at)
-  claim @floor <= @cut
+  claim @floor <= @cut and @now.at >= 0
+
+// Whether this is where the model says it should be, having taken `audio` up to `now`. Any sample
+// that was left out of the deque makes no difference.
+pub spec fn Targets.follows(self, audio: Recording) -> Bool {
+  audio.ceiling == @ceiling
+    and audio.length == @length
+    and audio.release == @release.time
+    and unity - Int(@cut) == audio.target(@now.at - 1)
+    and unity - Int(@floor) == allowed_by_front(@peaks.queue, @ceiling)
+    and are_levels(@peaks.queue, audio)
+    and accounts_for(@peaks.queue, audio, @now.at + 1 - @length, @now.at)
+}
 
 // `length` is how many samples the window covers.
 pub fn Targets.new(ceiling: Level, length: Size, release_time: Int) -> Targets {
   require 1 <= length <= 1 << 31, release_time >= 1
+  spec silence = Recording { samples: [], ceiling, length, release: release_time }
+  claim result.follows(silence) and result.now.at == 0
 
+  prove every at in 1 - length..0 { is_harmless(silence, at) } by { quiet_is_harmless(silence, at) }
   Targets {
     ceiling,
     length: u32(length),
@@ -36,27 +56,70 @@ pub fn Targets.new(ceiling: Level, length: Size, release_time: Int) -> Targets {
 }
 
 // Takes a sample, and returns its target.
-pub inline fn Targets.step(edit self, sample: i32) -> Cut { @step_ignoring(@ceiling, sample) }
+pub inline fn Targets.step(edit self, sample: i32, audio: ProofOnly<Recording>) -> Cut {
+  proved require @follows(audio), sample == audio.sample(@now.at)
+  claim @follows(audio) and @now.at == old @now.at + 1
+  claim unity - Int(result) == audio.target(old @now.at)
+  claim never panics
+
+  proof if sample.abs() <= @ceiling { quiet_is_harmless(audio, @now.at) }
+  @step_ignoring(@ceiling, sample, audio)
+}
 
 // Has the same effect as a step for each sample of a row, and puts the targets in the first half of
 // `cuts`. The second half is room to write a whole row from any lane.
-pub inline fn Targets.step_row(edit self, samples: [i32], edit cuts: [Cut; 2 * row.size]) {
+pub inline fn Targets.step_row(
+  edit self,
+  samples: [i32],
+  edit cuts: [Cut; 2 * row.size],
+  audio: ProofOnly<Recording>,
+) {
   require samples.size == row.size
+  spec start = old @now.at
+  proved require @follows(audio), every k in 0..row.size { samples[k] == audio.sample(@now.at + k) }
+  claim @follows(audio) and @now.at == start + row.size
+  claim every k in 0..row.size { unity - Int(cuts[k]) == audio.target(start + k) }
+  claim never panics
 
-  harmless = @harmless_level()
+  harmless = @harmless_level(audio)
   var loudest = u32(0)
-  for k in 0..row.size { loudest = max(loudest, samples[k].abs()) }
-  loud = if loudest <= harmless { 0 } else { @loud_lanes(samples, harmless, loudest) }
+  for k in 0..row.size {
+    invariant loudest <= unity and every j in 0..k { samples[j].abs() <= loudest }
+
+    loudest = max(loudest, samples[k].abs())
+  }
+
+  loud = if loudest <= harmless { 0 } else { @loud_lanes(samples, harmless, loudest, audio) }
+  prove every k in 0..row.size { has_bit(loud, k) or is_harmless(audio, start + k) }
 
   var lane: Size = 0
   while lane < row.size {
+    invariant @follows(audio) and @now.at == start + lane and lane <= row.size
+    invariant every k in 0..lane { unity - Int(cuts[k]) == audio.target(start + k) }
+
     // Until a loud sample comes or the front expires, the target can only hold or recover.
     calm = min((loud >> lane).trailing_zeros(), @samples_before_expiry(row.size - lane))
     if calm == 0 {
-      cuts[lane] = @step_ignoring(harmless, samples[lane])
+      cuts[lane] = @step_ignoring(harmless, samples[lane], audio)
       lane += 1
     } else {
+      prove every k in lane..lane + calm { not has_bit(loud, k) } by {
+        trailing_bits_are_clear(loud, lane, k)
+      }
+
+      prove every at in @now.at..@now.at + calm { is_harmless(audio, at) }
+      spec before = @cut
       @cut = @release.fill(edit cuts[lane..lane + row.size], calm, @cut, @floor)
+      proof calm_run(
+        audio,
+        @peaks.queue,
+        @release,
+        cuts[lane..lane + row.size],
+        @now.at,
+        calm,
+        before,
+        @floor,
+      )
       @tick = @tick +% u64(calm)
       @now = proof_only(Place { at: @now.at + calm })
       lane += calm
@@ -65,13 +128,29 @@ pub inline fn Targets.step_row(edit self, samples: [i32], edit cuts: [Cut; 2 * r
 }
 
 // A step that leaves the sample out of the sliding maximum, unless it's louder than `harmless`.
-inline fn Targets.step_ignoring(edit self, harmless: Int, sample: i32) -> Cut {
+inline fn Targets.step_ignoring(
+  edit self,
+  harmless: Int,
+  sample: i32,
+  audio: ProofOnly<Recording>,
+) -> Cut {
+  proved require @follows(audio), sample == audio.sample(@now.at)
+  proved require harmless >= 0, sample.abs() > harmless or is_harmless(audio, @now.at)
+  claim @follows(audio) and @now.at == old @now.at + 1
+  claim unity - Int(result) == audio.target(old @now.at)
+  claim never panics
+
   is_loud = sample.abs() > harmless
   if is_loud or @peaks.front()?.expires == @tick {
     @peaks.expire(@tick, @now)
     if is_loud { @peaks.add(sample.abs(), @tick, @now) }
     peak = @peaks.front()?.value else @ceiling
     @floor = i32(unity - gain.for_peak(peak, @ceiling))
+  }
+
+  proof {
+    slides(audio, old @peaks.queue, @peaks.queue, @now.at, is_loud)
+    front_sets_target(audio, @peaks.queue, @now.at)
   }
 
   @tick = @tick +% 1
@@ -82,20 +161,56 @@ inline fn Targets.step_ignoring(edit self, harmless: Int, sample: i32) -> Cut {
 
 // A level up to which no sample of the next row can lower a target, because the gain can't recover
 // far enough before the sample has left the window. The release's next rise is its largest.
-inline fn Targets.harmless_level(self) -> u32 {
+inline fn Targets.harmless_level(self, audio: ProofOnly<Recording>) -> u32 {
+  proved require @follows(audio)
+  claim every at in @now.at..@now.at + row.size {
+    level(audio, at) > result or is_harmless(audio, at)
+  }
+
+  claim never panics
+
   target = unity - Int(@cut)
   rise = gain.recovered(target, @release.decay) - target
   highest = min(unity, target + rise * (Int(@length) + row.size))
+  proof target_is_at_least_ceiling(audio, @now.at - 1)
+  prove gain.recovered(target, @release.decay) == risen(target, audio.release) by {
+    unfold risen(target, audio.release)
+  }
+
+  prove highest >= @ceiling
+  prove every at in @now.at..@now.at + row.size {
+    level(audio, at) > @ceiling * unity / highest or is_harmless(audio, at)
+  } by {
+    unreachable_is_harmless(audio, @now.at, at, highest)
+  }
+
   u32(@ceiling * unity / highest)
 }
 
 // A bit for each sample that could lower a target. That leaves out those on the way down from a
 // peak: one that's well below the sample before it outlasts that by a single step of the release,
 // in which the gain can't rise enough for it to matter.
-inline fn Targets.loud_lanes(self, samples: [i32], harmless: u32, loudest: Level) -> u64 {
+inline fn Targets.loud_lanes(
+  self,
+  samples: [i32],
+  harmless: u32,
+  loudest: Level,
+  audio: ProofOnly<Recording>,
+) -> u64 {
   require samples.size == row.size
+  proved require audio.ceiling == @ceiling, audio.release == @release.time
+  proved require every k in 0..row.size {
+    samples[k] == audio.sample(@now.at + k) and samples[k].abs() <= loudest
+  }
+
+  claim every k in 0..row.size {
+    has_bit(result, k) or samples[k].abs() <= harmless or is_harmless(audio, @now.at + k)
+  }
+
+  claim never panics
 
   largest_rise = gain.recovered(0, @release.decay)
+  prove largest_rise == risen(0, audio.release) by { unfold risen(0, audio.release) }
   drop = (loudest * largest_rise).ceil_div(gain.for_peak(loudest, @ceiling))
   margin = u32(min(drop, loudest))
   var levels = [u32(0); row.size], bars = [u32(0); row.size]
@@ -105,11 +220,19 @@ inline fn Targets.loud_lanes(self, samples: [i32], harmless: u32, loudest: Level
   }
 
   for k in 0..row.size { bars[k] = max(harmless, max(bars[k], margin) - margin) }
+  prove every k in 1..row.size {
+    levels[k] > bars[k] or levels[k] <= harmless or is_harmless(audio, @now.at + k)
+  } by {
+    falling_is_harmless(audio, @now.at + k, loudest, drop)
+  }
+
   masks.bitmask_x64(k => levels[k] > bars[k])
 }
 
 // How many samples can come in before the one that makes the front expire, up to `limit`.
 inline fn Targets.samples_before_expiry(self, limit: Size) -> Size {
+  claim result <= limit and is_within(@peaks.queue, @now.at + result - @length, @now.at)
+
   front = @peaks.front() else return limit
   Int(min(front.expires -% @tick, u64(limit)))
 }

@@ -1,0 +1,286 @@
+// Why the samples that skip the deque make no difference to the targets.
+
+part of targets
+
+spec fn level(audio: Recording, at: Int) -> Int { Int(audio.sample(at)).abs() }
+
+// Whether the release alone keeps the target low enough for a sample, for as long as it's in the
+// window.
+spec fn is_harmless(audio: Recording, at: Int) -> Bool {
+  opaque
+  every now in at..at + audio.length {
+    risen(audio.target(now - 1), audio.release) <= audio.allowed_by(at)
+  }
+}
+
+spec fn are_levels(peaks: [Entry], audio: Recording) -> Bool {
+  every peak in peaks { peak.value >= 1 and peak.value == level(audio, peak.at) }
+}
+
+spec fn accounts_for(peaks: [Entry], audio: Recording, from: Int, to: Int) -> Bool {
+  every at in from..to {
+    covers(peaks, at, level(audio, at)) or is_harmless(audio, at)
+  }
+}
+
+spec fn allowed_by_front(peaks: [Entry], ceiling: Int) -> Int {
+  require ceiling >= 1
+
+  if peaks.size == 0 { unity } else { allowed(peaks[0].value, ceiling) }
+}
+
+proof fn louder_allows_less(quieter: Int, louder: Int, ceiling: Int) {
+  require quieter <= louder, ceiling >= 1
+  claim allowed(louder, ceiling) <= allowed(quieter, ceiling)
+
+  unfold allowed(louder, ceiling)
+  unfold allowed(quieter, ceiling)
+}
+
+proof fn safe_gain_is_allowed(loudness: Int, ceiling: Int, safe: Int) {
+  require ceiling >= 1, safe <= unity, loudness * safe <= ceiling * unity
+  claim safe <= allowed(loudness, ceiling)
+
+  unfold allowed(loudness, ceiling)
+}
+
+// A higher gain stays higher, but rises by less.
+proof fn rises_slow_down(lower: Int, higher: Int, time: Int) {
+  require 0 <= lower <= higher <= unity, time >= 1
+  claim 0 <= risen(higher, time) - risen(lower, time) <= higher - lower
+
+  kept = unity - unity.ceil_div(time)
+  prove 0 <= kept <= unity
+  prove 0 <= (unity - lower) * kept - (unity - higher) * kept <= (higher - lower) * unity
+  unfold risen(lower, time)
+  unfold risen(higher, time)
+}
+
+proof fn target_is_at_least_ceiling(audio: Recording, at: Int) {
+  require audio.ceiling <= unity
+  claim audio.target(at) >= audio.ceiling
+  decreases at + 1
+
+  if at >= 0 { target_is_at_least_ceiling(audio, at - 1) }
+  prove every k in at + 1 - audio.length..at + 1 { audio.allowed_by(k) >= audio.ceiling } by {
+    safe_gain_is_allowed(level(audio, k), audio.ceiling, audio.ceiling)
+  }
+
+  unfold audio.target(at)
+}
+
+proof fn quiet_is_harmless(audio: Recording, at: Int) {
+  require level(audio, at) <= audio.ceiling
+  claim is_harmless(audio, at)
+
+  unfold is_harmless(audio, at)
+}
+
+// From `start` on, the target climbs no faster than it would on its first step.
+proof fn recovers_slowly(audio: Recording, start: Int, now: Int) {
+  spec first = audio.target(start - 1)
+  spec rise = risen(first, audio.release) - first
+
+  require start <= now
+
+  claim risen(audio.target(now - 1), audio.release) <= first + rise * (now + 1 - start)
+
+  decreases now - start
+
+  if start < now {
+    recovers_slowly(audio, start, now - 1)
+    latest = audio.target(now - 1)
+    prove latest <= risen(audio.target(now - 2), audio.release) by { unfold audio.target(now - 1) }
+    rises_slow_down(min(first, latest), max(first, latest), audio.release)
+  }
+}
+
+proof fn unreachable_is_harmless(audio: Recording, start: Int, at: Int, highest: Int) {
+  spec first = audio.target(start - 1)
+  spec rise = risen(first, audio.release) - first
+
+  require start <= at < start + row.size, highest >= 1
+  require highest == min(unity, first + rise * (audio.length + row.size))
+
+  claim if level(audio, at) <= audio.ceiling * unity / highest { is_harmless(audio, at) } by {
+    safe_gain_is_allowed(level(audio, at), audio.ceiling, highest)
+    prove every now in at..at + audio.length {
+      risen(audio.target(now - 1), audio.release) <= highest
+    } by {
+      recovers_slowly(audio, start, now)
+      mul_monotonic(now + 1 - start, audio.length + row.size, rise)
+    }
+
+    unfold is_harmless(audio, at)
+  }
+}
+
+// A sample that's `drop` below another allows a gain that's a whole step of the release higher.
+proof fn drop_allows_a_rise(
+  before: Int,
+  after: Int,
+  loudest: Int,
+  drop: Int,
+  ceiling: Int,
+  rise: Int,
+) {
+  require ceiling >= 1, rise >= 0, drop >= 0, 0 <= after <= before - drop, before <= loudest
+  require drop * allowed(loudest, ceiling) >= loudest * rise
+  claim min(unity, allowed(before, ceiling) + rise) <= allowed(after, ceiling)
+
+  held = allowed(before, ceiling)
+  louder_allows_less(before, loudest, ceiling)
+  prove before * held <= ceiling * unity by { unfold allowed(before, ceiling) }
+  mul_monotonic(allowed(loudest, ceiling), held, drop)
+  mul_monotonic(after, loudest, rise)
+  mul_monotonic(after, before - drop, held)
+  prove after * (held + rise) <= ceiling * unity
+  mul_monotonic(min(unity, held + rise), held + rise, after)
+  safe_gain_is_allowed(after, ceiling, min(unity, held + rise))
+}
+
+proof fn falling_is_harmless(audio: Recording, at: Int, loudest: Int, drop: Int) {
+  spec rise = risen(0, audio.release)
+
+  require level(audio, at - 1) <= loudest <= unity
+  require drop == (loudest * rise).ceil_div(allowed(loudest, audio.ceiling))
+
+  claim if level(audio, at) <= max(0, level(audio, at - 1) - drop) { is_harmless(audio, at) } by {
+    if level(audio, at) > 0 {
+      drop_allows_a_rise(level(audio, at - 1), level(audio, at), loudest, drop, audio.ceiling, rise)
+      prove every now in at..at + audio.length {
+        risen(audio.target(now - 1), audio.release) <= audio.allowed_by(at)
+      } by {
+        model.target_is_allowed(audio, at - 1, now - 1)
+        rises_slow_down(0, audio.target(now - 1), audio.release)
+      }
+    }
+
+    unfold is_harmless(audio, at)
+  }
+}
+
+// The deque still accounts for the window once it has slid on to the sample at `now`.
+proof fn slides(audio: Recording, before: [Entry], after: [Entry], now: Int, is_added: Bool) {
+  spec from = now + 1 - audio.length
+  spec left = queue.expired(before, from - 1)
+  spec newest = Entry { value: level(audio, now), at: now }
+
+  require accounts_for(before, audio, from, now), is_added or is_harmless(audio, now)
+  require after == if is_added { queue.added(left, newest) } else { left }
+
+  claim accounts_for(after, audio, from, now + 1)
+
+  prove every at in from..now + 1 {
+    covers(after, at, level(audio, at)) or is_harmless(audio, at)
+  } by {
+    if at < now {
+      queue.expiring_keeps_cover(before, from - 1, at, level(audio, at))
+    }
+
+    if is_added { queue.adding_keeps_cover(left, newest, at, level(audio, at)) }
+  }
+}
+
+// So its front is all that a target needs to know of the window.
+proof fn front_sets_target(audio: Recording, peaks: [Entry], now: Int) {
+  spec from = now + 1 - audio.length
+  spec lowest =
+    min(allowed_by_front(peaks, audio.ceiling), risen(audio.target(now - 1), audio.release))
+
+  require now >= 0, is_ordered(peaks), is_within(peaks, from, now + 1), are_levels(peaks, audio)
+  require accounts_for(peaks, audio, from, now + 1)
+
+  claim audio.target(now) == lowest
+
+  prove every at in from..now + 1 { lowest <= audio.allowed_by(at) } by {
+    if covers(peaks, at, level(audio, at)) {
+      queue.front_is_largest(peaks, at, level(audio, at))
+      louder_allows_less(level(audio, at), peaks[0].value, audio.ceiling)
+    } else {
+      unfold is_harmless(audio, at)
+    }
+  }
+
+  if peaks.size > 0 { model.target_is_allowed(audio, peaks[0].at, now) }
+  unfold audio.target(now)
+}
+
+// While the samples are harmless and the front stays, the targets follow the release.
+proof fn calm_run(
+  audio: Recording,
+  peaks: [Entry],
+  fade: Release,
+  cuts: [i32],
+  start: Int,
+  count: Int,
+  cut: Cut,
+  floor: Cut,
+) {
+  require start >= 0,
+    count >= 0,
+    audio.release == fade.time,
+    is_ordered(peaks),
+    are_levels(peaks, audio)
+  require is_within(peaks, start + count - audio.length, start)
+  require accounts_for(peaks, audio, start + 1 - audio.length, start + count)
+  require unity - Int(floor) == allowed_by_front(peaks, audio.ceiling)
+  require unity - Int(cut) == audio.target(start - 1), fade.follows(cuts, count, cut, floor)
+  claim every k in 0..count { unity - Int(cuts[k]) == audio.target(start + k) }
+  decreases count
+
+  if count > 0 {
+    calm_run(audio, peaks, fade, cuts, start, count - 1, cut, floor)
+    front_sets_target(audio, peaks, start + count - 1)
+  }
+}
+
+proof fn trailing_bits_are_clear(bits: u64, from: Int, k: Int) {
+  require 0 <= from <= k < 64, k - from < (bits >> from).trailing_zeros()
+  claim not has_bit(bits, k)
+}
+
+// The audio is taken to be silent past its end, so any more of it can only lower the targets.
+proof fn more_audio_lowers_targets(audio: Recording, longer: Recording, at: Int) {
+  require audio.leads_to(longer)
+  claim longer.target(at) <= audio.target(at)
+  decreases at + 1
+
+  if at >= 0 {
+    more_audio_lowers_targets(audio, longer, at - 1)
+    rises_slow_down(longer.target(at - 1), audio.target(at - 1), audio.release)
+    prove every k in at + 1 - audio.length..at + 1 { longer.target(at) <= audio.allowed_by(k) } by {
+      model.target_is_allowed(longer, k, at)
+    }
+  }
+
+  unfold audio.target(at)
+  unfold longer.target(at)
+}
+
+proof fn stays_harmless(audio: Recording, longer: Recording, at: Int) {
+  require audio.leads_to(longer), at < audio.samples.size, is_harmless(audio, at)
+  claim is_harmless(longer, at)
+
+  unfold is_harmless(audio, at)
+  prove every now in at..at + audio.length {
+    risen(longer.target(now - 1), audio.release) <= longer.allowed_by(at)
+  } by {
+    more_audio_lowers_targets(audio, longer, now - 1)
+    rises_slow_down(longer.target(now - 1), audio.target(now - 1), audio.release)
+  }
+
+  unfold is_harmless(longer, at)
+}
+
+pub proof fn Targets.follows_longer(self, audio: Recording, longer: Recording) {
+  require @follows(audio), audio.leads_to(longer), @now.at <= audio.samples.size
+  claim @follows(longer)
+
+  model.same_target(audio, longer, @now.at - 1)
+  prove every at in @now.at + 1 - @length..@now.at {
+    not is_harmless(audio, at) or is_harmless(longer, at)
+  } by {
+    stays_harmless(audio, longer, at)
+  }
+}
