@@ -1,30 +1,62 @@
 // Delays the audio, and scales each sample as it leaves by the mean of the latest targets.
 
+part proofs/delay
+
 import ./gain { Cut, unity }
+import ./mean { Divisor, Length, Sum, is_mean, max_row_length, sum_after }
+import ./model { Recording }
+import ./queue { Place }
 import ./row
-
-// How many targets are in a mean, which is one more than the delay.
-pub type Length = Int where 1 <= it <= 1 << 31
-
-// The longest window that `mean_cut` is exact for. A longer one goes a sample at a time.
-const max_row_length = 1_000_000
 
 pub type Delay {
   length: Length,
+  divisor: Divisor,  // The length again, in a form that vectors can divide by.
   // Two rings, of the samples and of the targets that were set as they came in. Each has a spare
   // row after its `capacity` slots, so that a row which wraps around can be read in one piece.
   samples: List<i32>,
   cuts: List<Cut>,
   capacity: Size,
   next: Size = 0,
-  cut_sum: Int where 0 <= it <= 1 << 62,  // The sum of the last `length` cuts.
-} where next < capacity
+  cut_sum: Sum,  // The sum of the last `length` cuts.
+  pub readonly now: ProofOnly<Place> = proof_only(Place { at: 0 }),  // The next sample's position.
+}
+  where next < capacity
+    and length + row.size <= capacity
+    and samples.size == capacity + row.size
+    and cuts.size == capacity + row.size
+  claim @divisor.length == @length
+
+// Whether this is where the model says it should be, having taken `audio` up to `now`.
+pub spec fn Delay.follows(self, audio: Recording) -> Bool {
+  audio.length == @length
+    and @cut_sum == cuts_before(audio, @now.at)
+    and @holds(audio, @now.at - @length, @now.at)
+}
+
+// Whether the rings have the samples from `from` up to `to`, and their targets.
+spec fn Delay.holds(self, audio: Recording, from: Int, to: Int) -> Bool {
+  every at in from..to {
+    ahead = @next + at - @now.at
+    slot = if ahead >= 0 { ahead } else { ahead + @capacity }
+    0 <= slot < @capacity
+      and @samples[slot] == audio.sample(at)
+      and unity - Int(@cuts[slot]) == audio.target(at)
+  }
+}
+
+// The sum of the cuts for the window that ends just before `at`.
+spec fn cuts_before(audio: Recording, at: Int) -> Int {
+  audio.length * unity - audio.total(at - audio.length, at)
+}
 
 pub fn Delay.new(length: Length) -> Delay {
+  claim result.is_silent(length)
+
   capacity = (length + row.size).round_up(row.size)
   no_cut: Cut = 0
   Delay {
     length,
+    divisor: Divisor(length),
     samples: List.filled(capacity + row.size, i32(0)),
     cuts: List.filled(capacity + row.size, no_cut),
     capacity,
@@ -32,13 +64,29 @@ pub fn Delay.new(length: Length) -> Delay {
   }
 }
 
+pub spec fn Delay.is_silent(self, length: Int) -> Bool {
+  @length == length
+    and @now.at == 0
+    and @cut_sum == 0
+    and @samples.all(sample => sample == 0)
+    and @cuts.all(cut => cut == 0)
+}
+
 // Takes a sample and its target, and returns the sample that leaves.
-pub inline fn Delay.step(edit self, sample: i32, cut: Cut) -> i32 {
+pub inline fn Delay.step(edit self, sample: i32, cut: Cut, audio: ProofOnly<Recording>) -> i32 {
+  spec now = old @now.at
+  proved require @follows(audio), sample == audio.sample(now), unity - Int(cut) == audio.target(now)
+  claim @follows(audio) and @now.at == now + 1
+  claim result == audio.output(now)
+  claim never panics
+
+  proof model.total_slides(audio, now - @length, now)
   @samples[@next] = sample
   @cuts[@next] = cut
   @cut_sum += Int(cut) - @cuts[@slot_before(@length)]
   delayed = @samples[@slot_before(@length - 1)]
   @advance(1)
+  proof unfold audio.gain(now)
   gain.apply((@length * unity - @cut_sum) / @length, delayed)
 }
 
@@ -53,8 +101,15 @@ pub inline fn Delay.step_row(
   edit self,
   samples: [i32; row.size],
   cuts: [Cut; row.size],
+  audio: ProofOnly<Recording>,
 ) -> [i32; row.size] {
   require @can_step_row()
+  spec start = old @now.at
+  proved require @follows(audio), are_cuts(cuts, audio, start)
+  proved require every k in 0..row.size { samples[k] == audio.sample(start + k) }
+  claim @follows(audio) and @now.at == start + row.size
+  claim every k in 0..row.size { result[k] == audio.output(start + k) }
+  claim never panics
 
   row.store(edit @samples, @next, samples)
   row.store(edit @cuts, @next, cuts)
@@ -64,111 +119,61 @@ pub inline fn Delay.step_row(
     row.store(edit @cuts, @capacity, row.load(@cuts, 0))
   }
 
+  prove @holds(audio, start - @length, start + row.size)
+  prove every k in 0..row.size + 1 {
+    @samples[oldest + k] == audio.sample(start - @length + k)
+      and unity - Int(@cuts[oldest + k]) == audio.target(start - @length + k)
+  }
+
   @advance(row.size)
+  prove @holds(audio, @now.at - @length, @now.at)
   delayed = row.load(@samples, oldest + 1)
-  if @cut_sum == 0 and are_all_zero(cuts) { return delayed }
-  @scale_row(delayed, cuts, row.load(@cuts, oldest))
-}
+  prove every k in 0..row.size { delayed[k] == audio.delayed(start + k) }
+  if @cut_sum == 0 and are_all_zero(cuts) {
+    prove every k in 0..row.size + 1 { cuts_before(audio, start + k) == 0 } by {
+      model.total_slides(audio, start + k - 1 - @length, start + k - 1)
+    }
 
-inline fn are_all_zero(cuts: [Cut; row.size]) -> Bool {
-  var bits = i32(0)
-  for k in 0..row.size { bits |= cuts[k] }
-  bits == 0
-}
+    prove every k in 0..row.size { delayed[k] == audio.output(start + k) } by {
+      unfold audio.gain(start + k)
+      model.scaling_turns_down(delayed[k], unity)
+    }
 
-const pairs = row.size / 2
-
-type RowSum = Int where 0 <= it <= max_row_length * unity
-type WideCut = Int where 0 <= it < unity
-
-// Slides the sum along a row, and scales each sample by its mean. Sums need lanes twice as wide as
-// samples, and the cheapest way to widen a row is to split it into its even and odd lanes.
-inline fn Delay.scale_row(
-  edit self,
-  samples: [i32; row.size],
-  entering: [Cut; row.size],
-  leaving: [Cut; row.size],
-) -> [i32; row.size] {
-  var odd_changes: [Change1; pairs] = [0; pairs], changes: [Change2; pairs] = [0; pairs]
-  for k in 0..pairs {
-    odd_changes[k] = Int(u32(entering[2 * k + 1])) - Int(u32(leaving[2 * k + 1]))
+    return delayed
   }
 
-  for k in 0..pairs {
-    changes[k] = odd_changes[k] + Int(u32(entering[2 * k])) - Int(u32(leaving[2 * k]))
+  leaving = row.load(@cuts, oldest)
+  prove every k in 0..row.size + 1 {
+    sum_after(@cut_sum, cuts, leaving, k) == cuts_before(audio, start + k)
+  } by {
+    model.total_slides(audio, start + k - 1 - @length, start + k - 1)
   }
 
-  start: RowSum = @cut_sum
-  length = @length
-  totals = running_totals(changes)
-  @cut_sum += totals[pairs - 1]
-
-  var even: [WideCut; pairs] = [0; pairs], odd: [WideCut; pairs] = [0; pairs]
-  for k in 0..pairs {
-    sum = start + totals[k]
-    even[k] = mean_cut(sum - odd_changes[k], length)
-    odd[k] = mean_cut(sum, length)
+  means = mean.slide(edit @cut_sum, @divisor, cuts, leaving)
+  prove every k in 0..row.size { unity - Int(means[k]) == audio.gain(start + k) } by {
+    mean_is_gain(audio, start + k, means[k])
   }
 
-  var means: [Cut; row.size] = [0; row.size], scaled = [i32(0); row.size]
-  for k in 0..row.size {
-    means[k] = if k % 2 == 0 { i32(even[k / 2]) } else { i32(odd[k / 2]) }
-  }
-
-  for k in 0..row.size { scaled[k] = gain.apply_cut(means[k], samples[k]) }
+  var scaled = [i32(0); row.size]
+  for k in 0..row.size { scaled[k] = gain.apply_cut(means[k], delayed[k]) }
   scaled
 }
 
-// What the sum can change by in 1 sample, 2 samples and so on. With these, no addition needs a
-// guard.
-type Change1 = Int where -unity <= it <= unity
-type Change2 = Int where -2 * unity <= it <= 2 * unity
-type Change4 = Int where -4 * unity <= it <= 4 * unity
-type Change8 = Int where -8 * unity <= it <= 8 * unity
-type Change16 = Int where -16 * unity <= it <= 16 * unity
-type Change32 = Int where -32 * unity <= it <= 32 * unity
-type Change64 = Int where -64 * unity <= it <= 64 * unity
-
-// Replaces each lane with the sum of itself and the lanes before it.
-inline fn running_totals(of_2: [Change2; pairs]) -> [Change64; pairs] {
-  var of_4: [Change4; pairs] = [0; pairs], of_8: [Change8; pairs] = [0; pairs]
-  var of_16: [Change16; pairs] = [0; pairs], of_32: [Change32; pairs] = [0; pairs]
-  var of_64: [Change64; pairs] = [0; pairs]
-  for k in 0..pairs {
-    of_4[k] = of_2[k] + if k >= 1 { of_2[k - 1] } else { 0 }
-  }
-
-  for k in 0..pairs {
-    of_8[k] = of_4[k] + if k >= 2 { of_4[k - 2] } else { 0 }
-  }
-
-  for k in 0..pairs {
-    of_16[k] = of_8[k] + if k >= 4 { of_8[k - 4] } else { 0 }
-  }
-
-  for k in 0..pairs {
-    of_32[k] = of_16[k] + if k >= 8 { of_16[k - 8] } else { 0 }
-  }
-
-  for k in 0..pairs {
-    of_64[k] = of_32[k] + if k >= 16 { of_32[k - 16] } else { 0 }
-  }
-
-  of_64
+pub spec fn are_cuts(cuts: [Cut], audio: Recording, start: Int) -> Bool {
+  every k in 0..cuts.size { unity - Int(cuts[k]) == audio.target(start + k) }
 }
 
-// From 2^52 to 2^53, floats are the whole numbers, and their low bits count up with them. So adding
-// one of these converts or rounds a number, in a way that vectors can do.
-const whole = 4_503_599_627_370_496.0
-const whole_bits = Int(whole.bits())
-const rounder = 1.5 * whole
+inline fn are_all_zero(cuts: [Cut; row.size]) -> Bool {
+  claim result == every k in 0..row.size { cuts[k] == 0 }
 
-// `sum.ceil_div(length)`, without a division for each lane. Adding (length - 1) / 2 to the sum
-// makes the answer the nearest whole number to the quotient, with 1 / (2 * length) to spare. The
-// floats are out by at most 2^-21, which is less.
-inline fn mean_cut(sum: Int, length: Length) -> Cut {
-  centered = F64.from_bits(u64(whole_bits + sum)) - (whole - F64(length - 1) / 2.0)
-  i32((centered * (1.0 / F64(length)) + rounder).bits() & (unity - 1))
+  var bits = i32(0)
+  for k in 0..row.size {
+    invariant (bits == 0) == every j in 0..k { cuts[j] == 0 }
+
+    bits |= cuts[k]
+  }
+
+  bits == 0
 }
 
 fn Delay.slot_before(self, distance: Size) -> Int {
@@ -177,4 +182,5 @@ fn Delay.slot_before(self, distance: Size) -> Int {
 
 inline fn Delay.advance(edit self, count: Size) {
   @next = if @next + count < @capacity { @next + count } else { 0 }
+  @now = proof_only(Place { at: @now.at + count })
 }

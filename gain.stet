@@ -47,6 +47,7 @@ pub fn recovered(gain: Gain, decay: Gain) -> Gain {
 pub fn apply(gain: Gain, sample: i32) -> i32 {
   claim if gain == unity { result == sample }
   claim if sample >= 0 { 0 <= result <= sample } else { sample <= result <= 0 }
+  claim result == model.scaled(sample, gain) by { unfold model.scaled(sample, gain) }
 
   i32((Int(sample) * gain + unity / 2) >> fraction_bits)
 }

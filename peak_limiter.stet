@@ -66,16 +66,20 @@ pub fn Limiter.new(settings: Settings) -> Limiter {
     delay: Delay(length),
   }
 
+  proof stages.delay.follows_silence(recording([], settings))
   Limiter { settings, stages }
 }
 
 // Replaces a block of any size with the limited audio, which runs `look_ahead` samples behind it.
 pub fn Limiter.process(edit self, edit block: [i32]) {
   claim @heard == old @heard + old block and @settings == old @settings
+  claim is_output(block, recording(@heard, @settings), old @heard.size, block.size)
+  claim never panics
   claim never allocates
   claim never frees
 
   audio: ProofOnly<Recording> = proof_only(recording(@heard + block, @settings))
+  proof @stages.delay.follows_longer(recording(@heard, @settings), audio)
   proof @stages.targets.follows_longer(recording(@heard, @settings), audio)
   if block.size < row.size {
     @stages.process_singly(edit block, audio)
@@ -106,22 +110,31 @@ spec fn Stages.now(self) -> Int { @targets.now.at }
 
 // Whether both stages are where the model says they should be, having taken `audio` up to `now`.
 spec fn Stages.follows(self, audio: Recording, now: Int) -> Bool {
-  @targets.follows(audio) and @targets.now.at == now
+  @targets.follows(audio)
+    and @targets.now.at == now
+    and @delay.follows(audio)
+    and @delay.now.at == now
 }
 
 spec fn is_input(block: [i32], audio: Recording, start: Int, from: Int) -> Bool {
   every k in max(from, 0)..block.size { block[k] == audio.sample(start + k) }
 }
 
+spec fn is_output(block: [i32], audio: Recording, start: Int, to: Int) -> Bool {
+  every k in 0..min(to, block.size) { block[k] == audio.output(start + k) }
+}
+
 fn Stages.process_singly(edit self, edit block: [i32], audio: ProofOnly<Recording>) {
   spec start = old @now()
   proved require @follows(audio, start), is_input(block, audio, start, 0)
-  claim @follows(audio, start + block.size)
+  claim @follows(audio, start + block.size) and is_output(block, audio, start, block.size)
+  claim never panics
 
   for at in 0..block.size {
     invariant @follows(audio, start + at) and is_input(block, audio, start, at)
+    invariant is_output(block, audio, start, at)
 
-    block[at] = @delay.step(block[at], @targets.step(block[at], audio))
+    block[at] = @delay.step(block[at], @targets.step(block[at], audio), audio)
   }
 }
 
@@ -132,15 +145,17 @@ const samples_per_cache_line = 16
 simd fn Stages.process_rows(edit self, edit block: [i32], audio: ProofOnly<Recording>) {
   spec start = old @now()
   proved require @follows(audio, start), is_input(block, audio, start, 0)
-  claim @follows(audio, start + block.size)
+  claim @follows(audio, start + block.size) and is_output(block, audio, start, block.size)
+  claim never panics
 
   var at: Size = 0
   while at < block.size {
     invariant at <= block.size and @follows(audio, start + at) and is_input(block, audio, start, at)
+    invariant is_output(block, audio, start, at)
 
     if at + row.size <= block.size and @delay.can_step_row() {
       @targets.step_row(block[at..at + row.size], edit @cuts, audio)
-      row.store(edit block, at, @delay.step_row(row.load(block, at), row.load(@cuts, 0)))
+      row.store(edit block, at, @delay.step_row(row.load(block, at), row.load(@cuts, 0), audio))
       for offset in 0..row.size by samples_per_cache_line {
         block.prefetch(at + prefetch_distance + offset)
       }

@@ -134,6 +134,10 @@ inline fn SlidingMax.catch_up(edit self) {
   if @candidates.front() is some(front) {
     @largest = max(front.value, @largest_waiting)
     @due = Int(min(front.expires -% @batch_tick, u64(@batch.size)))
+
+    // This is proved not to happen. Without the test here, the compiler would put one in every
+    // push.
+    if @due <= @waiting { panic("the front is still in the window") }
   } else {
     @largest = @largest_waiting
     @due = @batch.size

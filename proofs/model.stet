@@ -7,7 +7,7 @@ pub proof fn target_is_allowed(audio: Recording, from: Int, at: Int) {
   unfold audio.target(at)
 }
 
-proof fn total_is_between(audio: Recording, from: Int, to: Int, low: Int, high: Int) {
+pub proof fn total_is_between(audio: Recording, from: Int, to: Int, low: Int, high: Int) {
   require from <= to, every at in from..to { low <= audio.target(at) <= high }
   claim (to - from) * low <= audio.total(from, to) <= (to - from) * high
   decreases to - from
@@ -44,7 +44,7 @@ proof fn allowed_gain_is_safe(sample: Int, gain: Int, ceiling: Int) {
   unfold scaled(sample, gain)
 }
 
-proof fn scaling_turns_down(sample: Int, gain: Int) {
+pub proof fn scaling_turns_down(sample: Int, gain: Int) {
   require 0 <= gain <= full
   claim min(sample, 0) <= scaled(sample, gain) <= max(sample, 0)
   claim if gain == full { scaled(sample, gain) == sample }
