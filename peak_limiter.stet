@@ -14,6 +14,9 @@
 
 pub module
 
+// A panic in the middle of a recording would lose it.
+must not panic
+
 import ./delay { Delay }
 import ./gain { Cut }
 import ./model { Recording }
@@ -47,7 +50,7 @@ pub type Limiter {
 }
   claim @stages.follows(recording(@heard, @settings), @heard.size)
 
-spec fn recording(samples: [i32], settings: Settings) -> Recording {
+internal spec fn recording(samples: [i32], settings: Settings) -> Recording {
   Recording {
     samples,
     ceiling: settings.ceiling,
@@ -74,7 +77,9 @@ pub fn Limiter.new(settings: Settings) -> Limiter {
 pub fn Limiter.process(edit self, edit block: [i32]) {
   claim @heard == old @heard + old block and @settings == old @settings
   claim is_output(block, recording(@heard, @settings), old @heard.size, block.size)
+  claim every sample in block { -@settings.ceiling <= sample <= @settings.ceiling }
   claim never panics
+  claim terminates
   claim never allocates
   claim never frees
 
@@ -87,12 +92,21 @@ pub fn Limiter.process(edit self, edit block: [i32]) {
     @stages.process_rows(edit block, audio)
   }
 
+  prove every k in 0..block.size { Int(block[k]).abs() <= audio.ceiling } by {
+    model.stays_under_ceiling(audio, @heard.size + k)
+  }
+
   @heard = proof_only(audio.samples)
 }
 
 // Fills a block with the audio that's still delayed, as if the input had gone silent. At the end of
 // a recording, drain `look_ahead` samples to get the rest of it.
 pub fn Limiter.drain(edit self, edit block: [i32]) {
+  claim @heard == old @heard + List.filled(block.size, i32(0)) and @settings == old @settings
+  claim is_output(block, recording(@heard, @settings), old @heard.size, block.size)
+  claim every sample in block { -@settings.ceiling <= sample <= @settings.ceiling }
+  claim never panics
+  claim terminates
   claim never allocates
   claim never frees
 

@@ -6,6 +6,8 @@
 
 pub module
 
+must not panic
+
 import ./candidates { Candidates, Tick }
 import ./queue { Place, covers, covers_all, is_drawn_from, is_within, tick_of }
 

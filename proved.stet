@@ -1,0 +1,79 @@
+// Rules that take several calls to state. Nothing runs these functions: they're here to be proved.
+
+import ./model
+import ./peak_limiter { Limiter, Settings, recording }
+
+// However a limiter has been used so far, it gives the same audio for one long block as for blocks
+// of any sizes.
+pub fn blocks_make_no_difference(limiter: Limiter, audio: [i32], sizes: [Size]) -> Bool {
+  claim result
+
+  var at_once = copy limiter, whole = copy audio
+  at_once.process(edit whole)
+
+  spec all = recording(limiter.heard + audio, limiter.settings)
+  var in_blocks = copy limiter, cut_up = copy audio, at: Size = 0
+  for size in sizes {
+    invariant at <= audio.size
+      and cut_up.size == audio.size
+      and in_blocks.settings == limiter.settings
+    invariant in_blocks.heard == limiter.heard + audio[..at]
+    invariant every k in 0..audio.size {
+      cut_up[k] == if k < at { whole[k] } else { audio[k] }
+    }
+
+    end = min(at + size, audio.size)
+    prove cut_up[at..end] == audio[at..end]
+    in_blocks.process(edit cut_up[at..end])
+    prove in_blocks.heard == limiter.heard + audio[..end]
+    prove every k in at..end { cut_up[k] == whole[k] } by {
+      model.ignores_the_future(
+        recording(in_blocks.heard, limiter.settings),
+        all,
+        limiter.heard.size + k,
+      )
+    }
+
+    at = end
+  }
+
+  cut_up[..at] == whole[..at]
+}
+
+// Processing a recording and then draining it loses nothing: each sample comes out `look_ahead`
+// late, neither turned up nor flipped. If none passes the ceiling, they come out untouched.
+pub fn limited(input: [i32], settings: Settings) -> List<i32> {
+  spec delay = settings.look_ahead
+  claim result.size == delay + input.size
+  claim every at in 0..delay { result[at] == 0 }
+  claim every at, sample in input { min(sample, 0) <= result[delay + at] <= max(sample, 0) }
+  claim if input.all(sample => sample.abs() <= settings.ceiling) { result[delay..] == input }
+
+  var limiter = Limiter(settings), output = copy input
+  var tail = List.filled(settings.look_ahead, i32(0))
+  limiter.process(edit output)
+  limiter.drain(edit tail)
+
+  spec all = recording(limiter.heard, settings)
+  prove every at in 0..input.size { output[at] == all.output(at) } by {
+    model.ignores_the_future(recording(input, settings), all, at)
+  }
+
+  output.extend(tail)
+  prove every at in 0..output.size { output[at] == all.output(at) }
+  prove every at in 0..output.size {
+    min(all.delayed(at), 0) <= output[at] <= max(all.delayed(at), 0)
+  } by {
+    model.only_turns_down(all, at)
+  }
+
+  prove if input.all(sample => sample.abs() <= settings.ceiling) {
+    every at in 0..output.size { output[at] == all.delayed(at) }
+  } by {
+    prove every at in 0..output.size { output[at] == all.delayed(at) } by {
+      model.leaves_quiet_audio(all, at)
+    }
+  }
+
+  output
+}
