@@ -3,6 +3,10 @@
 // A value that's followed by one at least as large can never be the maximum again, so it's
 // forgotten. The rest are the candidates. They wait in a ring from oldest to newest, which is also
 // from largest to smallest, so the one at the front is the maximum.
+//
+// Every loop here finds its candidates by `slot`, so the claims that count its calls limit the
+// work. Each says that the calls, plus the rise in `count`, come to a few for each value. So n
+// values take a few times n calls in all, whatever the window's length.
 
 import masks
 import ./queue { Entry, Place, is_ordered, is_within, tick_of }
@@ -67,6 +71,7 @@ pub inline fn Candidates.expire(edit self, tick: Tick, now: ProofOnly<Place>) {
   claim never panics
   claim @length() == old @length()
   claim @queue == queue.expired(old @queue, now.at - @length())
+  claim Candidates.slot.calls.size + @count - old @count <= 0
 
   if @count > 0 and @ring[@first].expires == tick {
     @first = @slot(1)
@@ -80,6 +85,7 @@ pub inline fn Candidates.add(edit self, value: Int, tick: Tick, now: ProofOnly<P
   claim never panics
   claim @length() == old @length()
   claim @queue == queue.added(old @queue, Entry { value, at: now.at })
+  claim Candidates.slot.calls.size + @count - old @count <= 3
 
   @evict(value)
   @ring[@slot(@count)] = Candidate { value, expires: tick +% u64(@ring.size) }
@@ -102,6 +108,7 @@ pub simd fn Candidates.add_all(
   claim never panics
   claim @length() == old @length()
   claim @queue == queue.added_all(old @queue, values, now.at, values.size)
+  claim Candidates.slot.calls.size + @count - old @count <= 3 * values.size + 1
 
   @evict(largest)
   spec kept = @queue
@@ -114,6 +121,7 @@ pub simd fn Candidates.add_all(
     invariant any i in 0..at + 1 { values[i] == largest }
     invariant queue.added_all(old @queue, values, now.at, values.size)
       == queue.added_all(old @queue, values, now.at, at + 1) + found
+    invariant Candidates.slot.calls.size + @count - old @count <= 1 + found.size
     decreases at
 
     value = values[at]
@@ -135,6 +143,7 @@ pub simd fn Candidates.add_all(
 
   // They went in newest first.
   for i in 0..(end - @count) / 2 {
+    invariant Candidates.slot.calls.size + @count - old @count <= 1 + found.size + 2 * i
     invariant @holds(0, kept)
     invariant every k in 0..found.size {
       @has_at(if i <= k < found.size - i { end - 1 - k } else { @count + k }, found[k])
@@ -153,6 +162,7 @@ pub simd fn Candidates.add_all(
 inline fn Candidates.evict(edit self, value: Int) {
   claim @length() == old @length()
   claim @queue == queue.above(old @queue, value)
+  claim Candidates.slot.calls.size + @count - old @count <= 1
 
   if @count == 0 or @ring[@first].value <= value {
     // Starting again from slot 0 leaves most of a long ring's memory untouched.
@@ -165,6 +175,7 @@ inline fn Candidates.evict(edit self, value: Int) {
   while @ring[@slot(@count - 1)].value <= value {
     invariant @count >= 1 and @count <= old @count and @queue == (old @queue)[..@count]
     invariant every i in @count..old @count { (old @queue)[i].value <= value }
+    invariant Candidates.slot.calls.size == old @count - @count
     decreases @count
 
     @count -= 1

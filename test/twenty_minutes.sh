@@ -1,6 +1,10 @@
 #!/bin/sh
-# Runs the optimised benchmark, which fails if a result is wrong or takes too long.
+# Runs the optimised benchmarks, which fail if a result is wrong or takes too long.
 set -e
 
 stet build bench/main.stet -o tmp/bench
 tmp/bench
+
+# This is in the same script so that the two aren't timed side by side.
+stet build bench/scaling.stet -o tmp/scaling
+tmp/scaling
