@@ -93,6 +93,11 @@ pub spec fn Recording.delayed(self, at: Int) -> i32 { @sample(at + 1 - @length) 
 
 pub spec fn Recording.output(self, at: Int) -> Int { scaled(@delayed(at), @gain(at)) }
 
+// Whether no sample from `from` up to `to` passes the ceiling.
+pub spec fn Recording.is_quiet(self, from: Int, to: Int) -> Bool {
+  every at in from..to { Int(@sample(at)).abs() <= @ceiling }
+}
+
 // Whether `longer` is this recording, carried on.
 pub spec fn Recording.leads_to(self, longer: Recording) -> Bool {
   @samples.is_prefix_of(longer.samples)
@@ -128,6 +133,23 @@ pub proof fn leaves_quiet_audio(audio: Recording, at: Int) {
 
   prove every earlier in at + 1 - audio.length..at + 1 { audio.target(earlier) == full } by {
     quiet_target_is_full(audio, earlier)
+  }
+
+  gain_is_between(audio, at, full, full)
+  scaling_turns_down(audio.delayed(at), full)
+}
+
+// Once the last peak is far enough behind, the audio is only delayed again. A cut has 31 bits, and
+// at least halves in each `release` samples.
+pub proof fn recovers(audio: Recording, at: Int) {
+  spec look_ahead = audio.length - 1
+
+  require audio.is_quiet(at + 1 - 2 * look_ahead - 31 * audio.release, at + 1)
+
+  claim audio.output(at) == audio.delayed(at)
+
+  prove every earlier in at - look_ahead..at + 1 { audio.target(earlier) == full } by {
+    cut_halves(audio, earlier - 31 * audio.release, 31)
   }
 
   gain_is_between(audio, at, full, full)

@@ -216,7 +216,7 @@ test "the gain never jumps" (levels: List<u8>, look_ahead: ShortLookAhead, relea
 }
 
 test "audio is untouched until the ramp starts, and again once the release is over" {
-  (look_ahead, release) = (each(0, 5, 48), each(1, 2, 30))
+  (look_ahead, release) = (each(0, 5, 48), each(1, 2, 30, 4800))
   (peak_at, recovered_at) = (100, 100 + look_ahead + 22 * release)
   var input = List.filled(recovered_at + 100, i32(1 << 30))
   input[peak_at] = i32.min_value()

@@ -41,13 +41,16 @@ pub fn blocks_make_no_difference(limiter: Limiter, audio: [i32], sizes: [Size]) 
 }
 
 // Processing a recording and then draining it loses nothing: each sample comes out `look_ahead`
-// late, neither turned up nor flipped. If none passes the ceiling, they come out untouched.
+// late, neither turned up nor flipped. One that's far from any peak comes out untouched.
 pub fn limited(input: [i32], settings: Settings) -> List<i32> {
   spec delay = settings.look_ahead
   claim result.size == delay + input.size
   claim every at in 0..delay { result[at] == 0 }
   claim every at, sample in input { min(sample, 0) <= result[delay + at] <= max(sample, 0) }
   claim if input.all(sample => sample.abs() <= settings.ceiling) { result[delay..] == input }
+  claim every at, sample in input {
+    if is_far_from_peaks(input, at, settings) { result[delay + at] == sample }
+  }
 
   var limiter = Limiter(settings), output = copy input
   var tail = List.filled(settings.look_ahead, i32(0))
@@ -75,5 +78,20 @@ pub fn limited(input: [i32], settings: Settings) -> List<i32> {
     }
   }
 
+  prove every at in 0..input.size {
+    if is_far_from_peaks(input, at, settings) { output[delay + at] == input[at] }
+  } by {
+    if is_far_from_peaks(input, at, settings) { model.recovers(all, delay + at) }
+  }
+
   output
+}
+
+spec fn is_far_from_peaks(input: [i32], at: Int, settings: Settings) -> Bool {
+  every peak_at, sample in input {
+    if sample.abs() > settings.ceiling {
+      at < peak_at - settings.look_ahead
+        or at >= peak_at + settings.look_ahead + 31 * settings.release
+    }
+  }
 }

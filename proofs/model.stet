@@ -61,6 +61,53 @@ proof fn quiet_target_is_full(audio: Recording, at: Int) {
   unfold audio.target(at)
 }
 
+// While the window is quiet, a cut loses at least 1/`release` of itself with each sample.
+proof fn cut_shrinks(audio: Recording, at: Int) {
+  require audio.is_quiet(at + 1 - audio.length, at + 1)
+  claim (full - audio.target(at)) * audio.release
+    <= (full - audio.target(at - 1)) * (audio.release - 1)
+
+  (before, after) = (full - audio.target(at - 1), full - audio.target(at))
+  kept = full - full.ceil_div(audio.release)
+  prove after * full <= before * kept by {
+    unfold audio.target(at)
+    unfold risen(audio.target(at - 1), audio.release)
+  }
+
+  mul_monotonic(after * full, before * kept, audio.release)
+  mul_monotonic(kept * audio.release, full * (audio.release - 1), before)
+}
+
+// So after `count` samples, at most release / (release + count) of it is left.
+proof fn cut_fades(audio: Recording, start: Int, count: Int) {
+  require count >= 0, audio.is_quiet(start + 2 - audio.length, start + count + 1)
+  claim (full - audio.target(start + count)) * (audio.release + count)
+    <= (full - audio.target(start)) * audio.release
+  decreases count
+
+  if count > 0 {
+    cut_fades(audio, start, count - 1)
+    cut_shrinks(audio, start + count)
+    mul_monotonic(full - audio.target(start + count), full - audio.target(start + count - 1), count)
+  }
+}
+
+proof fn cut_halves(audio: Recording, start: Int, times: Int) {
+  spec end = start + times * audio.release
+
+  require 0 <= times <= 31, audio.is_quiet(start + 2 - audio.length, end + 1)
+
+  claim full - audio.target(end) < 1 << (31 - times)
+
+  decreases times
+
+  if times > 0 {
+    cut_halves(audio, start, times - 1)
+    cut_fades(audio, end - audio.release, audio.release)
+    prove 2 * (full - audio.target(end)) <= full - audio.target(end - audio.release)
+  }
+}
+
 proof fn quotients_are_close(a: Int, b: Int, length: Int) {
   require a >= 0, b >= 0, length >= 1, (a - b).abs() <= full
   claim (a / length - b / length).abs() <= full.ceil_div(length)
