@@ -25,6 +25,8 @@ pub type Delay {
     and samples.size == capacity + row.size
     and cuts.size == capacity + row.size
   claim @divisor.length == @length
+  // The rings are hardly longer than the window needs.
+  claim @capacity < @length + 2 * row.size
 
 // Whether this is where the model says it should be, having taken `audio` up to `now`.
 pub spec fn Delay.follows(self, audio: Recording) -> Bool {

@@ -48,6 +48,7 @@ pub type Limiter {
   stages: Stages,
   pub readonly heard: ProofOnly<List<i32>> = proof_only([]),  // Every sample that has come in.
 }
+  // This also ties both stages' lengths to the look-ahead, and so to each other.
   claim @stages.follows(recording(@heard, @settings), @heard.size)
 
 internal spec fn recording(samples: [i32], settings: Settings) -> Recording {
