@@ -117,16 +117,16 @@ pub simd fn Candidates.add_all(
   var end = @count, at = values.size - 1
   loop {
     invariant 0 <= at < values.size and end == @count + found.size and found.size < values.size - at
+
+    // The survivors that were found so far are in the ring, backward, behind those that were kept.
     invariant @holds(0, kept) and @holds_reversed(end, found)
     invariant any i in 0..at + 1 { values[i] == largest }
     invariant queue.added_all(old @queue, values, now.at, values.size)
       == queue.added_all(old @queue, values, now.at, at + 1) + found
-    invariant Candidates.slot.calls.size + @count - old @count <= 1 + found.size
     decreases at
 
     value = values[at]
     @ring[@slot(end)] = Candidate { value, expires: tick +% u64(at + @ring.size) }
-    prove tick +% u64(at + @ring.size) == tick_of(now.at + at + @ring.size)
     spec found = [Entry { value, at: now.at + at }] + found
     end += 1
     if value == largest {
@@ -139,8 +139,6 @@ pub simd fn Candidates.add_all(
     proof queue.evicts_lower(old @queue, values, now.at, at + 1, newer)
   }
 
-  prove queue.added_all(old @queue, values, now.at, values.size) == kept + found
-
   // They went in newest first.
   for i in 0..(end - @count) / 2 {
     invariant Candidates.slot.calls.size + @count - old @count <= 1 + found.size + 2 * i
@@ -152,7 +150,6 @@ pub simd fn Candidates.add_all(
     @ring.swap(@slot(@count + i), @slot(end - 1 - i))
   }
 
-  prove @holds(@count, found)
   prove @holds(0, kept + found)
   @count = end
   @queue = proof_only(kept + found)
@@ -173,8 +170,7 @@ inline fn Candidates.evict(edit self, value: Int) {
 
   // A value can only be evicted once, so n values make at most n passes of this loop in all.
   while @ring[@slot(@count - 1)].value <= value {
-    invariant @count >= 1 and @count <= old @count and @queue == (old @queue)[..@count]
-    invariant every i in @count..old @count { (old @queue)[i].value <= value }
+    // Each look-up so far was paid for by a candidate that left.
     invariant Candidates.slot.calls.size == old @count - @count
     decreases @count
 

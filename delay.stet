@@ -88,7 +88,6 @@ pub inline fn Delay.step(edit self, sample: i32, cut: Cut, audio: ProofOnly<Reco
   @cut_sum += Int(cut) - @cuts[@slot_before(@length)]
   delayed = @samples[@slot_before(@length - 1)]
   @advance(1)
-  proof unfold audio.gain(now)
   gain.apply((@length * unity - @cut_sum) / @length, delayed)
 }
 
@@ -121,23 +120,17 @@ pub inline fn Delay.step_row(
     row.store(edit @cuts, @capacity, row.load(@cuts, 0))
   }
 
-  prove @holds(audio, start - @length, start + row.size)
   prove every k in 0..row.size + 1 {
     @samples[oldest + k] == audio.sample(start - @length + k)
       and unity - Int(@cuts[oldest + k]) == audio.target(start - @length + k)
   }
 
   @advance(row.size)
-  prove @holds(audio, @now.at - @length, @now.at)
   delayed = row.load(@samples, oldest + 1)
-  prove every k in 0..row.size { delayed[k] == audio.delayed(start + k) }
   if @cut_sum == 0 and are_all_zero(cuts) {
-    prove every k in 0..row.size + 1 { cuts_before(audio, start + k) == 0 } by {
-      model.total_slides(audio, start + k - 1 - @length, start + k - 1)
-    }
+    prove every k in 0..row.size + 1 { cuts_before(audio, start + k) == 0 }
 
     prove every k in 0..row.size { delayed[k] == audio.output(start + k) } by {
-      unfold audio.gain(start + k)
       model.scaling_turns_down(delayed[k], unity)
     }
 
@@ -147,8 +140,6 @@ pub inline fn Delay.step_row(
   leaving = row.load(@cuts, oldest)
   prove every k in 0..row.size + 1 {
     sum_after(@cut_sum, cuts, leaving, k) == cuts_before(audio, start + k)
-  } by {
-    model.total_slides(audio, start + k - 1 - @length, start + k - 1)
   }
 
   means = mean.slide(edit @cut_sum, @divisor, cuts, leaving)
@@ -169,11 +160,7 @@ inline fn are_all_zero(cuts: [Cut; row.size]) -> Bool {
   claim result == every k in 0..row.size { cuts[k] == 0 }
 
   var bits = i32(0)
-  for k in 0..row.size {
-    invariant (bits == 0) == every j in 0..k { cuts[j] == 0 }
-
-    bits |= cuts[k]
-  }
+  for k in 0..row.size { bits |= cuts[k] }
 
   bits == 0
 }

@@ -21,7 +21,7 @@ pub type Level = Int where 1 <= it <= 1 << 31
 pub fn for_peak(peak: Level, ceiling: Level) -> Gain {
   claim result * peak <= ceiling * unity
   claim result == unity or (result + 1) * peak > ceiling * unity
-  claim result == model.allowed(peak, ceiling) by { unfold model.allowed(peak, ceiling) }
+  claim result == model.allowed(peak, ceiling)
 
   if peak <= ceiling { unity } else { ceiling * unity / peak }
 }
@@ -47,7 +47,7 @@ pub fn recovered(gain: Gain, decay: Gain) -> Gain {
 pub fn apply(gain: Gain, sample: i32) -> i32 {
   claim if gain == unity { result == sample }
   claim if sample >= 0 { 0 <= result <= sample } else { sample <= result <= 0 }
-  claim result == model.scaled(sample, gain) by { unfold model.scaled(sample, gain) }
+  claim result == model.scaled(sample, gain)
 
   i32((Int(sample) * gain + unity / 2) >> fraction_bits)
 }

@@ -25,7 +25,6 @@ pub fn Divisor.new(length: Length) -> Divisor {
   claim never panics
 
   shift = 63 - length.leading_zeros()
-  prove 1 << shift <= length < 2 << shift
   Divisor { length, shift, reciprocal: u32(((u64(1) << (shift + 32)) - 1) / u64(length)) }
 }
 
@@ -43,7 +42,6 @@ inline fn Divisor.estimate(self, dividend: Int) -> Int {
     estimate_is_close(dividend, @length, 1 << @shift, @reciprocal)
   }
 
-  prove dividend < 0 or u64.wrap(dividend) >> @shift == dividend / (1 << @shift)
   Int((u64(u32.wrap(u64.wrap(dividend) >> @shift)) * u64(@reciprocal)) >> 32)
 }
 
@@ -58,14 +56,7 @@ proof fn estimate_is_close(dividend: Int, length: Int, scale: Int, reciprocal: I
 
   claim top < 1 << 32 and is_close(estimate, dividend, length) and estimate < unity
 
-  prove 0 <= top < 1 << 32
-  mul_monotonic(reciprocal * length, scale * (1 << 32), top)
-  mul_monotonic(scale * (1 << 32) - length, reciprocal * length, top)
   mul_monotonic(estimate * (1 << 32), top * reciprocal, length)
-  mul_monotonic(top * reciprocal, (estimate + 1) * (1 << 32), length)
-  mul_monotonic(top, 1 << 32, length)
-  prove 0 <= dividend - top * scale < scale
-  prove is_close(estimate, dividend, length)
 }
 
 // The exact quotient. The remainder is small, so the dividend's low bits are enough to find it.
@@ -79,7 +70,6 @@ inline fn Divisor.correct(self, estimate: u32, low_bits: u32, dividend: ProofOnl
   prove left == dividend - estimate * @length
   quotient =
     estimate +% (if left >= length { 1 } else { 0 }) +% (if left >= 2 *% length { 1 } else { 0 })
-  prove quotient < unity
   i32(quotient & (unity - 1))
 }
 
@@ -135,13 +125,10 @@ pub inline fn slide(
     changes[k] = odd_changes[k] + Int(u32(entering[2 * k])) - Int(u32(leaving[2 * k]))
   }
 
-  prove cut_sum == sum_after(cut_sum, entering, leaving, 0)
   start: RowSum = cut_sum
   totals = running_totals(changes)
   prove every k in 0..pairs {
     start + totals[k] == sum_after(start, entering, leaving, 2 * k + 2)
-  } by {
-    unfold sum_after(start, entering, leaving, 2 * k + 2) 2
   }
 
   prove every k in 0..pairs {
@@ -167,13 +154,7 @@ pub inline fn slide(
   dividends = low_halves(even, odd)
   var means: [Cut; row.size] = [0; row.size]
   for k in 0..row.size {
-    invariant every j in 0..k {
-      is_mean(means[j], sum_after(start, entering, leaving, j + 1), divisor.length)
-    }
-
     spec dividend = if k % 2 == 0 { even[k / 2] } else { odd[k / 2] }
-    prove dividend == sum_after(start, entering, leaving, k + 1) + divisor.length - 1
-    prove estimates[k] == divisor.estimate(dividend) and dividends[k] == u32.wrap(dividend)
     means[k] = divisor.correct(estimates[k], dividends[k], proof_only(dividend))
   }
 
@@ -231,11 +212,15 @@ inline fn running_totals(of_2: [Change2; pairs]) -> [Change64; pairs] {
     of_64[k] = of_32[k] + if k >= 16 { of_32[k - 16] } else { 0 }
   }
 
-  prove are_sums(of_4, of_2, 2)
-  prove are_sums(of_8, of_2, 4)
-  prove are_sums(of_16, of_2, 8)
-  prove are_sums(of_32, of_2, 16)
-  prove are_sums(of_64, of_2, 32)
+  // Each round doubles how many lanes a sum covers.
+  proof {
+    prove are_sums(of_4, of_2, 2)
+    prove are_sums(of_8, of_2, 4)
+    prove are_sums(of_16, of_2, 8)
+    prove are_sums(of_32, of_2, 16)
+    prove are_sums(of_64, of_2, 32)
+  }
+
   of_64
 }
 

@@ -110,20 +110,20 @@ pub spec fn Recording.leads_to(self, longer: Recording) -> Bool {
 pub proof fn stays_under_ceiling(audio: Recording, at: Int) {
   claim -audio.ceiling <= audio.output(at) <= audio.ceiling
 
+  // The delayed sample was in the window for each target in the mean, so all are low enough for it.
   from = at + 1 - audio.length
   prove every later in from..at + 1 { audio.target(later) <= audio.allowed_by(from) } by {
     target_is_allowed(audio, from, later)
   }
 
-  gain_is_between(audio, at, 0, audio.allowed_by(from))
+  // So their mean is too.
+  total_is_between(audio, from, at + 1, 0, audio.allowed_by(from))
   allowed_gain_is_safe(audio.delayed(at), audio.gain(at), audio.ceiling)
 }
 
 // No sample is turned up or flipped.
 pub proof fn only_turns_down(audio: Recording, at: Int) {
   claim min(audio.delayed(at), 0) <= audio.output(at) <= max(audio.delayed(at), 0)
-
-  scaling_turns_down(audio.delayed(at), audio.gain(at))
 }
 
 // Until a sample passes the ceiling, the audio is only delayed.
@@ -134,9 +134,6 @@ pub proof fn leaves_quiet_audio(audio: Recording, at: Int) {
   prove every earlier in at + 1 - audio.length..at + 1 { audio.target(earlier) == full } by {
     quiet_target_is_full(audio, earlier)
   }
-
-  gain_is_between(audio, at, full, full)
-  scaling_turns_down(audio.delayed(at), full)
 }
 
 // Once the last peak is far enough behind, the audio is only delayed again. A cut has 31 bits, and
@@ -151,9 +148,6 @@ pub proof fn recovers(audio: Recording, at: Int) {
   prove every earlier in at - look_ahead..at + 1 { audio.target(earlier) == full } by {
     cut_halves(audio, earlier - 31 * audio.release, 31)
   }
-
-  gain_is_between(audio, at, full, full)
-  scaling_turns_down(audio.delayed(at), full)
 }
 
 // From one sample to the next, the gain moves by at most 1/`length` of full gain, rounded up.
@@ -161,13 +155,6 @@ pub proof fn never_jumps(audio: Recording, at: Int) {
   claim (audio.gain(at) - audio.gain(at - 1)).abs() <= full.ceil_div(audio.length)
 
   total_slides(audio, at - audio.length, at)
-  quotients_are_close(
-    audio.total(at - audio.length, at),
-    audio.total(at + 1 - audio.length, at + 1),
-    audio.length,
-  )
-  unfold audio.gain(at)
-  unfold audio.gain(at - 1)
 }
 
 // What has come out doesn't depend on what comes in later.
@@ -176,6 +163,4 @@ pub proof fn ignores_the_future(audio: Recording, longer: Recording, at: Int) {
   claim longer.output(at) == audio.output(at)
 
   same_total(audio, longer, at + 1 - audio.length, at + 1)
-  unfold audio.gain(at)
-  unfold longer.gain(at)
 }

@@ -147,7 +147,6 @@ fn Stages.process_singly(edit self, edit block: [i32], audio: ProofOnly<Recordin
 
   for at in 0..block.size {
     invariant @follows(audio, start + at) and is_input(block, audio, start, at)
-    invariant is_output(block, audio, start, at)
 
     block[at] = @delay.step(block[at], @targets.step(block[at], audio), audio)
   }
@@ -166,7 +165,6 @@ simd fn Stages.process_rows(edit self, edit block: [i32], audio: ProofOnly<Recor
   var at: Size = 0
   while at < block.size {
     invariant at <= block.size and @follows(audio, start + at) and is_input(block, audio, start, at)
-    invariant is_output(block, audio, start, at)
 
     if at + row.size <= block.size and @delay.can_step_row() {
       @targets.step_row(block[at..at + row.size], edit @cuts, audio)

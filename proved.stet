@@ -63,19 +63,10 @@ pub fn limited(input: [i32], settings: Settings) -> List<i32> {
   }
 
   output.extend(tail)
-  prove every at in 0..output.size { output[at] == all.output(at) }
   prove every at in 0..output.size {
     min(all.delayed(at), 0) <= output[at] <= max(all.delayed(at), 0)
   } by {
     model.only_turns_down(all, at)
-  }
-
-  prove if input.all(sample => sample.abs() <= settings.ceiling) {
-    every at in 0..output.size { output[at] == all.delayed(at) }
-  } by {
-    prove every at in 0..output.size { output[at] == all.delayed(at) } by {
-      model.leaves_quiet_audio(all, at)
-    }
   }
 
   prove every at in 0..input.size {

@@ -55,11 +55,6 @@ pub spec fn added_all(entries: [Entry], values: [Int], start: Int, count: Int) -
   added(added_all(entries, values, start, count - 1), last)
 }
 
-proof fn above_twice(entries: [Entry], entry: Entry, value: Int) {
-  require entry.value <= value
-  claim above(added(entries, entry), value) == above(entries, value)
-}
-
 // A value evicts all that a run of lower ones before it added, and all that they evicted.
 pub proof fn evicts_lower(entries: [Entry], values: [Int], start: Int, from: Int, at: Int) {
   require 0 <= from <= at < values.size, every i in from..at { values[i] <= values[at] }
@@ -67,14 +62,7 @@ pub proof fn evicts_lower(entries: [Entry], values: [Int], start: Int, from: Int
     == above(added_all(entries, values, start, from), values[at])
   decreases at - from
 
-  if from < at {
-    evicts_lower(entries, values, start, from + 1, at)
-    above_twice(
-      added_all(entries, values, start, from),
-      Entry { value: values[from], at: start + from },
-      values[at],
-    )
-  }
+  if from < at { evicts_lower(entries, values, start, from + 1, at) }
 }
 
 // Whether an entry that's at least this large will stay at least as long as the value at `at`.
@@ -118,15 +106,7 @@ pub proof fn batch_is_covered(entries: [Entry], stream: [Int], from: Int, start:
 
   decreases count
 
-  if count > 0 {
-    batch_is_covered(entries, stream, from, start, count - 1)
-    before = added_all(entries, stream[start..], start, count - 1)
-    last = Entry { value: stream[start + count - 1], at: start + count - 1 }
-    prove after == added(before, last)
-    prove every at in max(from, 0)..start + count { covers(after, at, stream[at]) } by {
-      adding_keeps_cover(before, last, at, stream[at])
-    }
-  }
+  if count > 0 { batch_is_covered(entries, stream, from, start, count - 1) }
 }
 
 pub proof fn batch_is_within(entries: [Entry], values: [Int], from: Int, start: Int, count: Int) {

@@ -32,9 +32,7 @@ pub fn Release.new(samples: Int) -> Release {
 // The cut one sample later.
 pub fn Release.next(self, cut: Cut) -> Cut {
   claim unity - Int(result) == gain.recovered(unity - Int(cut), @decay)
-  claim unity - Int(result) == risen(unity - Int(cut), @time) by {
-    unfold risen(unity - Int(cut), @time)
-  }
+  claim unity - Int(result) == risen(unity - Int(cut), @time)
 
   claim result <= cut
 
@@ -127,6 +125,7 @@ inline fn Release.row_after(self, cut: Cut) -> [i32; row.size] {
       return cuts
     }
 
+    // Mending leaves alone the lanes that were already right.
     prove every k in 0..pass { errors[k] == 0 }
     for k in 0..row.size { falls[k] = falls[k] +% errors[k] }
   }
@@ -175,6 +174,8 @@ inline fn running_totals(lanes: [i32; row.size]) -> [i32; row.size] {
   of_16 = plus_earlier(of_8, 8)
   of_32 = plus_earlier(of_16, 16)
   of_64 = plus_earlier(of_32, 32)
+
+  // Each round doubles how many lanes a sum covers.
   proof {
     doubles(lanes, lanes, of_2, 1)
     doubles(lanes, of_2, of_4, 2)

@@ -88,6 +88,7 @@ pub fn SlidingMax.push(edit self, value: Int) -> Int {
   // an `inline fn`, and this is small enough to be inlined anyway.
   if @waiting == @due { @catch_up() }
 
+  // The deque's front answers for all of the window that isn't waiting.
   prove every at in max(0, @pushed.size + 1 - @length())..@batch_start() {
     @pushed[at] <= @largest
   } by {
@@ -127,11 +128,8 @@ inline fn SlidingMax.catch_up(edit self) {
     @largest_waiting = Int.min_value()
   }
 
-  spec before = @candidates.queue
   @candidates.expire(@batch_tick +% u64(@waiting), proof_only(Place { at: now }))
-  prove every at in max(0, from)..now - @waiting { covers(@candidates.queue, at, @pushed[at]) } by {
-    queue.expiring_keeps_cover(before, from - 1, at, @pushed[at])
-  }
+  prove every at in max(0, from)..now - @waiting { covers(@candidates.queue, at, @pushed[at]) }
 
   if @candidates.front() is some(front) {
     @largest = max(front.value, @largest_waiting)

@@ -46,7 +46,6 @@ pub fn Targets.new(ceiling: Level, length: Size, release_time: Int) -> Targets {
   spec silence = Recording { samples: [], ceiling, length, release: release_time }
   claim result.follows(silence) and result.now.at == 0
 
-  prove every at in 1 - length..0 { is_harmless(silence, at) } by { quiet_is_harmless(silence, at) }
   Targets {
     ceiling,
     length: u32(length),
@@ -62,7 +61,6 @@ pub inline fn Targets.step(edit self, sample: i32, audio: ProofOnly<Recording>) 
   claim unity - Int(result) == audio.target(old @now.at)
   claim never panics
 
-  proof if sample.abs() <= @ceiling { quiet_is_harmless(audio, @now.at) }
   @step_ignoring(@ceiling, sample, audio)
 }
 
@@ -90,6 +88,8 @@ pub inline fn Targets.step_row(
   }
 
   loud = if loudest <= harmless { 0 } else { @loud_lanes(samples, harmless, loudest, audio) }
+
+  // So a sample can skip the deque if its bit is clear.
   prove every k in 0..row.size { has_bit(loud, k) or is_harmless(audio, start + k) }
 
   var lane: Size = 0
@@ -103,9 +103,7 @@ pub inline fn Targets.step_row(
       cuts[lane] = @step_ignoring(harmless, samples[lane], audio)
       lane += 1
     } else {
-      prove every k in lane..lane + calm { not has_bit(loud, k) } by {
-        trailing_bits_are_clear(loud, lane, k)
-      }
+      prove every k in lane..lane + calm { not has_bit(loud, k) }
 
       prove every at in @now.at..@now.at + calm { is_harmless(audio, at) }
       spec before = @cut
@@ -173,11 +171,7 @@ inline fn Targets.harmless_level(self, audio: ProofOnly<Recording>) -> u32 {
   rise = gain.recovered(target, @release.decay) - target
   highest = min(unity, target + rise * (Int(@length) + row.size))
   proof target_is_at_least_ceiling(audio, @now.at - 1)
-  prove gain.recovered(target, @release.decay) == risen(target, audio.release) by {
-    unfold risen(target, audio.release)
-  }
 
-  prove highest >= @ceiling
   prove every at in @now.at..@now.at + row.size {
     level(audio, at) > @ceiling * unity / highest or is_harmless(audio, at)
   } by {
@@ -210,7 +204,7 @@ inline fn Targets.loud_lanes(
   claim never panics
 
   largest_rise = gain.recovered(0, @release.decay)
-  prove largest_rise == risen(0, audio.release) by { unfold risen(0, audio.release) }
+  prove largest_rise == risen(0, audio.release)
   drop = (loudest * largest_rise).ceil_div(gain.for_peak(loudest, @ceiling))
   margin = u32(min(drop, loudest))
   var levels = [u32(0); row.size], bars = [u32(0); row.size]

@@ -3,8 +3,6 @@ part of model
 pub proof fn target_is_allowed(audio: Recording, from: Int, at: Int) {
   require from <= at < from + audio.length
   claim audio.target(at) <= audio.allowed_by(from)
-
-  unfold audio.target(at)
 }
 
 pub proof fn total_is_between(audio: Recording, from: Int, to: Int, low: Int, high: Int) {
@@ -13,15 +11,6 @@ pub proof fn total_is_between(audio: Recording, from: Int, to: Int, low: Int, hi
   decreases to - from
 
   if from < to { total_is_between(audio, from, to - 1, low, high) }
-  unfold audio.total(from, to)
-}
-
-proof fn gain_is_between(audio: Recording, at: Int, low: Int, high: Int) {
-  require every earlier in at + 1 - audio.length..at + 1 { low <= audio.target(earlier) <= high }
-  claim low <= audio.gain(at) <= high
-
-  total_is_between(audio, at + 1 - audio.length, at + 1, low, high)
-  unfold audio.gain(at)
 }
 
 pub proof fn total_slides(audio: Recording, from: Int, to: Int) {
@@ -31,25 +20,17 @@ pub proof fn total_slides(audio: Recording, from: Int, to: Int) {
   decreases to - from
 
   if from < to { total_slides(audio, from, to - 1) }
-  unfold audio.total(from, to)
-  unfold audio.total(from + 1, to + 1)
 }
 
 proof fn allowed_gain_is_safe(sample: Int, gain: Int, ceiling: Int) {
   require ceiling >= 1, 0 <= gain <= allowed(sample.abs(), ceiling)
   claim -ceiling <= scaled(sample, gain) <= ceiling
-
-  unfold allowed(sample.abs(), ceiling)
-  prove sample.abs() * gain <= ceiling * full
-  unfold scaled(sample, gain)
 }
 
 pub proof fn scaling_turns_down(sample: Int, gain: Int) {
   require 0 <= gain <= full
   claim min(sample, 0) <= scaled(sample, gain) <= max(sample, 0)
   claim if gain == full { scaled(sample, gain) == sample }
-
-  unfold scaled(sample, gain)
 }
 
 proof fn quiet_target_is_full(audio: Recording, at: Int) {
@@ -58,7 +39,6 @@ proof fn quiet_target_is_full(audio: Recording, at: Int) {
   decreases at + 1
 
   if at >= 0 { quiet_target_is_full(audio, at - 1) }
-  unfold audio.target(at)
 }
 
 // While the window is quiet, a cut loses at least 1/`release` of itself with each sample.
@@ -69,12 +49,8 @@ proof fn cut_shrinks(audio: Recording, at: Int) {
 
   (before, after) = (full - audio.target(at - 1), full - audio.target(at))
   kept = full - full.ceil_div(audio.release)
-  prove after * full <= before * kept by {
-    unfold audio.target(at)
-    unfold risen(audio.target(at - 1), audio.release)
-  }
+  prove after * full <= before * kept
 
-  mul_monotonic(after * full, before * kept, audio.release)
   mul_monotonic(kept * audio.release, full * (audio.release - 1), before)
 }
 
@@ -88,7 +64,6 @@ proof fn cut_fades(audio: Recording, start: Int, count: Int) {
   if count > 0 {
     cut_fades(audio, start, count - 1)
     cut_shrinks(audio, start + count)
-    mul_monotonic(full - audio.target(start + count), full - audio.target(start + count - 1), count)
   }
 }
 
@@ -104,13 +79,7 @@ proof fn cut_halves(audio: Recording, start: Int, times: Int) {
   if times > 0 {
     cut_halves(audio, start, times - 1)
     cut_fades(audio, end - audio.release, audio.release)
-    prove 2 * (full - audio.target(end)) <= full - audio.target(end - audio.release)
   }
-}
-
-proof fn quotients_are_close(a: Int, b: Int, length: Int) {
-  require a >= 0, b >= 0, length >= 1, (a - b).abs() <= full
-  claim (a / length - b / length).abs() <= full.ceil_div(length)
 }
 
 proof fn same_allowed(audio: Recording, longer: Recording, from: Int, to: Int) {
@@ -119,8 +88,6 @@ proof fn same_allowed(audio: Recording, longer: Recording, from: Int, to: Int) {
   decreases to - from
 
   if from < to { same_allowed(audio, longer, from, to - 1) }
-  unfold audio.allowed_by_all(from, to)
-  unfold longer.allowed_by_all(from, to)
 }
 
 pub proof fn same_target(audio: Recording, longer: Recording, at: Int) {
@@ -130,8 +97,6 @@ pub proof fn same_target(audio: Recording, longer: Recording, at: Int) {
 
   if at >= 0 { same_target(audio, longer, at - 1) }
   same_allowed(audio, longer, at + 1 - audio.length, at + 1)
-  unfold audio.target(at)
-  unfold longer.target(at)
 }
 
 pub proof fn same_total(audio: Recording, longer: Recording, from: Int, to: Int) {
@@ -140,7 +105,4 @@ pub proof fn same_total(audio: Recording, longer: Recording, from: Int, to: Int)
   decreases to - from
 
   if from < to { same_total(audio, longer, from, to - 1) }
-  same_target(audio, longer, to - 1)
-  unfold audio.total(from, to)
-  unfold longer.total(from, to)
 }

@@ -32,28 +32,17 @@ spec fn allowed_by_front(peaks: [Entry], ceiling: Int) -> Int {
 proof fn louder_allows_less(quieter: Int, louder: Int, ceiling: Int) {
   require quieter <= louder, ceiling >= 1
   claim allowed(louder, ceiling) <= allowed(quieter, ceiling)
-
-  unfold allowed(louder, ceiling)
-  unfold allowed(quieter, ceiling)
 }
 
 proof fn safe_gain_is_allowed(loudness: Int, ceiling: Int, safe: Int) {
   require ceiling >= 1, safe <= unity, loudness * safe <= ceiling * unity
   claim safe <= allowed(loudness, ceiling)
-
-  unfold allowed(loudness, ceiling)
 }
 
 // A higher gain stays higher, but rises by less.
 proof fn rises_slow_down(lower: Int, higher: Int, time: Int) {
   require 0 <= lower <= higher <= unity, time >= 1
   claim 0 <= risen(higher, time) - risen(lower, time) <= higher - lower
-
-  kept = unity - unity.ceil_div(time)
-  prove 0 <= kept <= unity
-  prove 0 <= (unity - lower) * kept - (unity - higher) * kept <= (higher - lower) * unity
-  unfold risen(lower, time)
-  unfold risen(higher, time)
 }
 
 proof fn target_is_at_least_ceiling(audio: Recording, at: Int) {
@@ -62,18 +51,6 @@ proof fn target_is_at_least_ceiling(audio: Recording, at: Int) {
   decreases at + 1
 
   if at >= 0 { target_is_at_least_ceiling(audio, at - 1) }
-  prove every k in at + 1 - audio.length..at + 1 { audio.allowed_by(k) >= audio.ceiling } by {
-    safe_gain_is_allowed(level(audio, k), audio.ceiling, audio.ceiling)
-  }
-
-  unfold audio.target(at)
-}
-
-proof fn quiet_is_harmless(audio: Recording, at: Int) {
-  require level(audio, at) <= audio.ceiling
-  claim is_harmless(audio, at)
-
-  unfold is_harmless(audio, at)
 }
 
 // From `start` on, the target climbs no faster than it would on its first step.
@@ -90,7 +67,6 @@ proof fn recovers_slowly(audio: Recording, start: Int, now: Int) {
   if start < now {
     recovers_slowly(audio, start, now - 1)
     latest = audio.target(now - 1)
-    prove latest <= risen(audio.target(now - 2), audio.release) by { unfold audio.target(now - 1) }
     rises_slow_down(min(first, latest), max(first, latest), audio.release)
   }
 }
@@ -108,10 +84,7 @@ proof fn unreachable_is_harmless(audio: Recording, start: Int, at: Int, highest:
       risen(audio.target(now - 1), audio.release) <= highest
     } by {
       recovers_slowly(audio, start, now)
-      mul_monotonic(now + 1 - start, audio.length + row.size, rise)
     }
-
-    unfold is_harmless(audio, at)
   }
 }
 
@@ -131,12 +104,6 @@ proof fn drop_allows_a_rise(
   held = allowed(before, ceiling)
   louder_allows_less(before, loudest, ceiling)
   prove before * held <= ceiling * unity by { unfold allowed(before, ceiling) }
-  mul_monotonic(allowed(loudest, ceiling), held, drop)
-  mul_monotonic(after, loudest, rise)
-  mul_monotonic(after, before - drop, held)
-  prove after * (held + rise) <= ceiling * unity
-  mul_monotonic(min(unity, held + rise), held + rise, after)
-  safe_gain_is_allowed(after, ceiling, min(unity, held + rise))
 }
 
 proof fn falling_is_harmless(audio: Recording, at: Int, loudest: Int, drop: Int) {
@@ -150,13 +117,8 @@ proof fn falling_is_harmless(audio: Recording, at: Int, loudest: Int, drop: Int)
       drop_allows_a_rise(level(audio, at - 1), level(audio, at), loudest, drop, audio.ceiling, rise)
       prove every now in at..at + audio.length {
         risen(audio.target(now - 1), audio.release) <= audio.allowed_by(at)
-      } by {
-        model.target_is_allowed(audio, at - 1, now - 1)
-        rises_slow_down(0, audio.target(now - 1), audio.release)
       }
     }
-
-    unfold is_harmless(audio, at)
   }
 }
 
@@ -171,6 +133,7 @@ proof fn slides(audio: Recording, before: [Entry], after: [Entry], now: Int, is_
 
   claim accounts_for(after, audio, from, now + 1)
 
+  // What expires covered nothing that stays, and what's evicted is covered by the new sample.
   prove every at in from..now + 1 {
     covers(after, at, level(audio, at)) or is_harmless(audio, at)
   } by {
@@ -195,15 +158,9 @@ proof fn front_sets_target(audio: Recording, peaks: [Entry], now: Int) {
 
   prove every at in from..now + 1 { lowest <= audio.allowed_by(at) } by {
     if covers(peaks, at, level(audio, at)) {
-      queue.front_is_largest(peaks, at, level(audio, at))
       louder_allows_less(level(audio, at), peaks[0].value, audio.ceiling)
-    } else {
-      unfold is_harmless(audio, at)
     }
   }
-
-  if peaks.size > 0 { model.target_is_allowed(audio, peaks[0].at, now) }
-  unfold audio.target(now)
 }
 
 // While the samples are harmless and the front stays, the targets follow the release.
@@ -235,11 +192,6 @@ proof fn calm_run(
   }
 }
 
-proof fn trailing_bits_are_clear(bits: u64, from: Int, k: Int) {
-  require 0 <= from <= k < 64, k - from < (bits >> from).trailing_zeros()
-  claim not has_bit(bits, k)
-}
-
 // The audio is taken to be silent past its end, so any more of it can only lower the targets.
 proof fn more_audio_lowers_targets(audio: Recording, longer: Recording, at: Int) {
   require audio.leads_to(longer)
@@ -249,28 +201,19 @@ proof fn more_audio_lowers_targets(audio: Recording, longer: Recording, at: Int)
   if at >= 0 {
     more_audio_lowers_targets(audio, longer, at - 1)
     rises_slow_down(longer.target(at - 1), audio.target(at - 1), audio.release)
-    prove every k in at + 1 - audio.length..at + 1 { longer.target(at) <= audio.allowed_by(k) } by {
-      model.target_is_allowed(longer, k, at)
-    }
   }
-
-  unfold audio.target(at)
-  unfold longer.target(at)
 }
 
 proof fn stays_harmless(audio: Recording, longer: Recording, at: Int) {
   require audio.leads_to(longer), at < audio.samples.size, is_harmless(audio, at)
   claim is_harmless(longer, at)
 
-  unfold is_harmless(audio, at)
   prove every now in at..at + audio.length {
     risen(longer.target(now - 1), audio.release) <= longer.allowed_by(at)
   } by {
     more_audio_lowers_targets(audio, longer, now - 1)
     rises_slow_down(longer.target(now - 1), audio.target(now - 1), audio.release)
   }
-
-  unfold is_harmless(longer, at)
 }
 
 pub proof fn Targets.follows_longer(self, audio: Recording, longer: Recording) {
