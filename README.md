@@ -83,27 +83,47 @@ the busiest code, take it again with
 `stet build bench/episodes.stet --for-package --profile -- tmp/episodes`, which takes some minutes.
 
 ## What's proved, and what's tested
-Proved:
-- The gain that's worked out for a peak is the largest, up to full gain, that keeps it within the
-  ceiling. That gain or any lower one leaves every sample up to the peak within the ceiling, even
-  after rounding. That the limiter always uses such a gain is only tested.
-- Scaling never turns a sample up or flips it, and full gain leaves it exactly as it was.
-- Each step of the release raises a gain that isn't yet full.
-- The 32-bit forms of scaling one sample and of one step of the release give the same answers as
-  those above.
+These are proved for all audio and all settings:
+- `push` returns what a scan of the window would find, including with ties, a full ring or a tick
+  that wraps. The deque stays in order, and a batch leaves the same candidates as its values would
+  one at a time.
+- No sample that `process` or `drain` gives back exceeds the ceiling.
+- Those samples are exactly the ones that model.stet describes, whether they were worked out singly
+  or 64 at a time. The model is "The limiter" above, and shares no code with the real one.
+- The output is the same however the audio is cut into blocks, and draining is the same as
+  processing silence.
+- Processing a recording and then draining it loses nothing. Each sample comes out `look_ahead`
+  late, and is never turned up or flipped.
+- A sample comes out untouched if nothing passes the ceiling in the `look_ahead` samples after it,
+  at it, or in the `look_ahead + 31 * release` before it.
+- The gain moves by at most 1/(`look_ahead` + 1) from one sample to the next, rounded up to the
+  gain's 31 bits. That's before the scaled sample is rounded.
+- `push`, `process` and `drain` always finish, and nothing in the package panics. A few tests of
+  that are still made at run time, but they're proved never to fail.
+- The limiter's window covers `look_ahead + 1` samples, and its delay's rings have at most 191 slots
+  more than that.
+- Each call on the deque looks up a few slots of its ring for each value, apart from one for each
+  candidate that it evicts. So the look-ups are amortised constant, whatever the window's length.
+
+The last one doesn't count the search through a batch, or any work outside candidates.stet, such as
+how often the deque is called. No proof says that a sample does skip the deque when it could, or
+that the release is guessed well. Those only affect speed. The proofs take it that there's enough
+memory for setup, and that the settings are in range, which is checked where a caller makes them.
 
 Checked by the compiler: `push`, `process` and `drain` never allocate or free memory.
 
 Only tested:
-- The maximum equals a scan of the window, including with ties and a full ring. A batch leaves the
-  same candidates as its values would one at a time.
-- No output sample exceeds the ceiling, and the output is the same however the audio is cut.
-- The output equals that of a plain version which scans (plain.tests).
-- Taking 64 samples at once gives exactly what single steps do. That covers which samples skip the
-  deque, the release, and the mean, which is divided in floating point.
-- Quiet audio is only delayed, the loudest sample is turned down no more than it needs, and the gain
-  moves by at most 1/(`look_ahead` + 1) from one sample to the next.
-- Twenty minutes take seconds, with a short window or one that's 2,000 times as long.
+- The time for each sample. Twenty minutes take seconds, and a window of a million takes at most 4
+  times as long as one of 250, on speech, noise, a falling run and a sawtooth.
+- The audio is untouched again after 22 releases, where the proof allows 31.
+- The loudest sample is turned down no more than it needs, the gain only falls ahead of a lone peak
+  and only rises after it, and one `release` gets it 63% of the way back.
+- The built vector code gives what single steps do, on twenty minutes of audio. The proofs are of
+  the source.
 
-Checked at run time, where only a bug in this package could cause a panic: the ring never overflows,
-its front never outstays the window, and peaks, gains and their sum stay in range.
+The tests also compare the output with a plain version (plain.tests), for look-aheads from 0 to a
+million, and the maximum with a scan.
+
+A caller's own proofs can use the claims on `push`, `process` and `drain`. Those speak of
+`SlidingMax.pushed` and `Limiter.heard`, which list all the input so far. They only exist in proofs,
+and take no memory.

@@ -4,9 +4,9 @@
 // forgotten. The rest are the candidates. They wait in a ring from oldest to newest, which is also
 // from largest to smallest, so the one at the front is the maximum.
 //
-// Every loop here finds its candidates by `slot`, so the claims that count its calls limit the
-// work. Each says that the calls, plus the rise in `count`, come to a few for each value. So n
-// values take a few times n calls in all, whatever the window's length.
+// Every loop over the ring finds its candidates by `slot`, so the claims that count its calls limit
+// those loops. Each says that the calls, plus the rise in `count`, come to a few for each value. So
+// n values take a few times n calls in all, whatever the window's length.
 
 import masks
 import ./queue { Entry, Place, is_ordered, is_within, tick_of }
