@@ -150,7 +150,6 @@ pub simd fn Candidates.add_all(
     @ring.swap(@slot(@count + i), @slot(end - 1 - i))
   }
 
-  prove @holds(0, kept + found)
   @count = end
   @queue = proof_only(kept + found)
 }

@@ -130,10 +130,6 @@ pub inline fn Delay.step_row(
   if @cut_sum == 0 and are_all_zero(cuts) {
     prove every k in 0..row.size + 1 { cuts_before(audio, start + k) == 0 }
 
-    prove every k in 0..row.size { delayed[k] == audio.output(start + k) } by {
-      model.scaling_turns_down(delayed[k], unity)
-    }
-
     return delayed
   }
 

@@ -110,8 +110,9 @@ pub spec fn Recording.leads_to(self, longer: Recording) -> Bool {
 pub proof fn stays_under_ceiling(audio: Recording, at: Int) {
   claim -audio.ceiling <= audio.output(at) <= audio.ceiling
 
-  // The delayed sample was in the window for each target in the mean, so all are low enough for it.
   from = at + 1 - audio.length
+
+  // The delayed sample was in the window for each target in the mean, so all are low enough for it.
   prove every later in from..at + 1 { audio.target(later) <= audio.allowed_by(from) } by {
     target_is_allowed(audio, from, later)
   }

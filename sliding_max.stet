@@ -92,7 +92,7 @@ pub fn SlidingMax.push(edit self, value: Int) -> Int {
   prove every at in max(0, @pushed.size + 1 - @length())..@batch_start() {
     @pushed[at] <= @largest
   } by {
-    queue.front_is_largest(@candidates.queue, at, @pushed[at])
+    queue.front_is_largest(@candidates.queue, at, @pushed[at])  // The deque is in order.
   }
 
   @batch[@waiting] = value

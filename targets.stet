@@ -95,6 +95,8 @@ pub inline fn Targets.step_row(
   var lane: Size = 0
   while lane < row.size {
     invariant @follows(audio) and @now.at == start + lane and lane <= row.size
+
+    // The lanes so far have the model's targets.
     invariant every k in 0..lane { unity - Int(cuts[k]) == audio.target(start + k) }
 
     // Until a loud sample comes or the front expires, the target can only hold or recover.

@@ -133,15 +133,19 @@ proof fn slides(audio: Recording, before: [Entry], after: [Entry], now: Int, is_
 
   claim accounts_for(after, audio, from, now + 1)
 
-  // What expires covered nothing that stays, and what's evicted is covered by the new sample.
+  // Each sample that was covered still is.
   prove every at in from..now + 1 {
     covers(after, at, level(audio, at)) or is_harmless(audio, at)
   } by {
     if at < now {
+      // What expires is too old to have covered it.
       queue.expiring_keeps_cover(before, from - 1, at, level(audio, at))
     }
 
-    if is_added { queue.adding_keeps_cover(left, newest, at, level(audio, at)) }
+    if is_added {
+      // The new sample covers all that it evicts.
+      queue.adding_keeps_cover(left, newest, at, level(audio, at))
+    }
   }
 }
 
