@@ -7,9 +7,9 @@ import ../demo/speech { sample_rate }
 const seconds = 10 * 60
 const size = seconds * sample_rate
 
-// The long one is the longest that the vector code takes, and is 4,000 times the short one.
+// At 48 kHz, these are about 5 ms and 40 s.
 const short_length = 250
-const long_length = 1_000_000
+const long_length = 2_000_000
 
 // A long window can take twice the time, since it doesn't fit the processor's caches. Even a single
 // scan of it for each batch or row would take far more.
