@@ -54,6 +54,9 @@ spec fn cuts_before(audio: Recording, at: Int) -> Int {
 pub fn Delay.new(length: Length) -> Delay {
   claim result.is_silent(length)
 
+  // Single steps are several times slower, so even eight hours at 48 kHz has to take rows.
+  claim if length <= 8 * 3600 * 48_000 + 1 { result.can_step_row() }
+
   capacity = (length + row.size).round_up(row.size)
   no_cut: Cut = 0
   Delay {
