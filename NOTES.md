@@ -9,6 +9,8 @@
   side down separately, which can move a voice sideways. Should channels be linked?
 - "No output sample exceeds the ceiling" is taken to be about the samples themselves, in both
   directions. The wave that a player draws between them (the "true peak") can go a little higher.
+- Rule 7 has one exception. A look-ahead of over 1.43 billion samples (8 hours, and 34 GB) goes a
+  sample at a time, which takes about six times as long on speech. Should it be refused instead?
 
 ## Rules that must always hold
 1. The maximum is what I'd find by scanning the whole window, even when a long falling run fills

@@ -70,7 +70,7 @@ test/twenty_minutes.sh tries other windows, and harder audio:
 | One long falling run | 0.4 s | 0.4 s | 0.26 s | 0.29 s |
 
 - The limiter works on 64 samples at a time, so blocks that are a multiple of 64 are fastest. With
-  shorter blocks, or a look-ahead of a million or more, speech takes about 0.4 s.
+  shorter blocks, or a look-ahead of over 1.43 billion, speech takes about 0.4 s.
 - A `SlidingMax` hands values to its deque in batches of up to 4,096. That doesn't pay for a window
   of only a few values, which takes up to 0.5 s.
 - The cost is amortised: one `push` may go through a batch, and a peak that ends a long falling run
@@ -113,7 +113,7 @@ memory for setup, and that the settings are in range, which is checked where a c
 Checked by the compiler: `push`, `process` and `drain` never allocate or free memory.
 
 Only tested:
-- The time for each sample. Twenty minutes take seconds, and a window of a million takes at most 4
+- The time for each sample. Twenty minutes take seconds, and a window of two million takes at most 4
   times as long as one of 250, on speech, noise, a falling run and a sawtooth.
 - The audio is untouched again after 22 releases, where the proof allows 31.
 - The loudest sample is turned down no more than it needs, the gain only falls ahead of a lone peak

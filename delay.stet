@@ -3,7 +3,7 @@
 part proofs/delay
 
 import ./gain { Cut, unity }
-import ./mean { Divisor, Length, Sum, is_mean, max_row_length, sum_after }
+import ./mean { Divisor, Length, Sum, is_mean, sum_after }
 import ./model { Recording }
 import ./queue { Place }
 import ./row
@@ -97,7 +97,7 @@ pub inline fn Delay.step(edit self, sample: i32, cut: Cut, audio: ProofOnly<Reco
 pub fn Delay.steps_before_wrap(self) -> Int { @capacity - @next }
 
 pub fn Delay.can_step_row(self) -> Bool {
-  @steps_before_wrap() >= row.size and @length <= max_row_length
+  @steps_before_wrap() >= row.size and @divisor.can_divide_row()
 }
 
 // Has the same effect as a step for each sample.

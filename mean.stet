@@ -10,7 +10,7 @@ import ./row
 pub type Length = Int where 1 <= it <= 1 << 31
 
 // A longer window goes a sample at a time. A remainder of three lengths has to fit a 32-bit lane.
-pub const max_row_length = 1_000_000
+pub const max_row_length = (1 << 32) / 3
 
 type Shift = Int where 0 <= it <= 31
 
@@ -27,6 +27,8 @@ pub fn Divisor.new(length: Length) -> Divisor {
   shift = 63 - length.leading_zeros()
   Divisor { length, shift, reciprocal: u32(((u64(1) << (shift + 32)) - 1) / u64(length)) }
 }
+
+pub fn Divisor.can_divide_row(self) -> Bool { @length <= max_row_length }
 
 // Whether a quotient is no more than 2 too low.
 spec fn is_close(estimate: Int, dividend: Int, length: Int) -> Bool {

@@ -12,11 +12,30 @@ fn is_exact_around(mean: Int, length: Length) -> Bool {
 }
 
 test "a mean by a reciprocal is exact" (mean: Cut, shortfall: u32) {
-  length = max_row_length - Int(shortfall) % max_row_length
+  longest = each(1_000_000, max_row_length)
+  length = longest - Int(shortfall) % longest
   expect is_exact_around(mean, length) and is_exact_around(unity - 1 - mean, length)
 }
 
 test "a mean by a reciprocal is exact at the extremes" {
-  length = each(1, 2, 3, 241, 255, 256, 257, max_row_length - 1, max_row_length)
+  length = each(
+    1,
+    2,
+    3,
+    241,
+    255,
+    256,
+    257,
+    999_999,
+    1_000_000,
+    1 << 30,
+    max_row_length - 1,
+    max_row_length,
+  )
   expect is_exact_around(each(0, 1, unity / 2, unity - 2, unity - 1), length)
+}
+
+test "a window that's past the limit doesn't take rows" {
+  expect Divisor(max_row_length).can_divide_row()
+  expect not Divisor(max_row_length + 1).can_divide_row()
 }

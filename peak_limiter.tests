@@ -170,7 +170,7 @@ test "look-aheads of 5 to 200 ms are limited as the plain version says" (seed: I
   expect limits_fading_peaks(seed, 240 + random.new(seed).below(9360))
 }
 
-test "look-aheads on both sides of the longest that takes rows are limited the same way" {
+test "look-aheads of up to a million samples are limited the same way" {
   set_time_limit(120s)
   expect limits_fading_peaks(1, each(65_536, 999_999, 1_000_000))
 }

@@ -12,8 +12,7 @@ const ceiling = 29_204
 // scan of a long window, which would take many minutes.
 const time_limit = 20s
 
-// The last is the longest that the vector code takes.
-const look_aheads = [sample_rate / 200, 10 * sample_rate, 999_999]
+const look_aheads = [sample_rate / 200, 10 * sample_rate, 2_000_000]
 
 data Broken { rule: Text }
 
