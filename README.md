@@ -95,7 +95,7 @@ These are proved for all audio and all settings:
 - Processing a recording and then draining it loses nothing. Each sample comes out `look_ahead`
   late, and is never turned up or flipped.
 - A sample comes out untouched if nothing passes the ceiling in the `look_ahead` samples after it,
-  at it, or in the `look_ahead + 31 * release` before it.
+  at it, or in the `look_ahead + 22 * release` before it.
 - The gain moves by at most 1/(`look_ahead` + 1) from one sample to the next, rounded up to the
   gain's 31 bits. That's before the scaled sample is rounded.
 - `push`, `process` and `drain` always finish, and nothing in the package panics. A few tests of
@@ -115,7 +115,6 @@ Checked by the compiler: `push`, `process` and `drain` never allocate or free me
 Only tested:
 - The time for each sample. Twenty minutes take seconds, and a window of two million takes at most 4
   times as long as one of 250, on speech, noise, a falling run and a sawtooth.
-- The audio is untouched again after 22 releases, where the proof allows 31.
 - The loudest sample is turned down no more than it needs, the gain only falls ahead of a lone peak
   and only rises after it, and one `release` gets it 63% of the way back.
 - The built vector code gives what single steps do, on twenty minutes of audio. The proofs are of

@@ -137,17 +137,18 @@ pub proof fn leaves_quiet_audio(audio: Recording, at: Int) {
   }
 }
 
-// Once the last peak is far enough behind, the audio is only delayed again. A cut has 31 bits, and
-// at least halves in each `release` samples.
+// Once the last peak is far enough behind, the audio is only delayed again. Each release leaves at
+// most 3/8 of a cut, so 22 of them use up its 31 bits.
 pub proof fn recovers(audio: Recording, at: Int) {
   spec look_ahead = audio.length - 1
 
-  require audio.is_quiet(at + 1 - 2 * look_ahead - 31 * audio.release, at + 1)
+  require audio.is_quiet(at + 1 - 2 * look_ahead - 22 * audio.release, at + 1)
 
   claim audio.output(at) == audio.delayed(at)
 
+  prove most_left(22) == 0 by { unfold most_left(22) 23 }
   prove every earlier in at - look_ahead..at + 1 { audio.target(earlier) == full } by {
-    cut_halves(audio, earlier - 31 * audio.release, 31)
+    cut_after_releases(audio, earlier - 22 * audio.release, 22)
   }
 }
 

@@ -82,7 +82,7 @@ spec fn is_far_from_peaks(input: [i32], at: Int, settings: Settings) -> Bool {
   every peak_at, sample in input {
     if sample.abs() > settings.ceiling {
       at < peak_at - settings.look_ahead
-        or at >= peak_at + settings.look_ahead + 31 * settings.release
+        or at >= peak_at + settings.look_ahead + 22 * settings.release
     }
   }
 }

@@ -54,31 +54,70 @@ proof fn cut_shrinks(audio: Recording, at: Int) {
   mul_monotonic(kept * audio.release, full * (audio.release - 1), before)
 }
 
-// So after `count` samples, at most release / (release + count) of it is left.
+// The first four terms of the series for e^(count / release), times 6 * release^3.
+spec fn growth(count: Int, release: Int) -> Int {
+  6 * release * release * (release + count) + count * count * (3 * release + count)
+}
+
+proof fn shrinking_outruns_growth(before: Int, after: Int, count: Int, release: Int) {
+  require count >= 0, release >= 1, before >= 0, after * release <= before * (release - 1)
+  claim after * growth(count + 1, release) <= before * growth(count, release)
+
+  prove growth(count + 1, release) * (release - 1) <= growth(count, release) * release
+
+  mul_monotonic(after * release, before * (release - 1), growth(count + 1, release))
+  mul_monotonic(
+    growth(count + 1, release) * (release - 1),
+    growth(count, release) * release,
+    before,
+  )
+}
+
+// So over `count` samples, a cut shrinks by at least as much as that series grows.
 proof fn cut_fades(audio: Recording, start: Int, count: Int) {
   require count >= 0, audio.is_quiet(start + 2 - audio.length, start + count + 1)
-  claim (full - audio.target(start + count)) * (audio.release + count)
-    <= (full - audio.target(start)) * audio.release
+  claim (full - audio.target(start + count)) * growth(count, audio.release)
+    <= (full - audio.target(start)) * growth(0, audio.release)
   decreases count
 
   if count > 0 {
+    at = start + count
     cut_fades(audio, start, count - 1)
-    cut_shrinks(audio, start + count)
+    cut_shrinks(audio, at)
+    shrinking_outruns_growth(
+      full - audio.target(at - 1),
+      full - audio.target(at),
+      count - 1,
+      audio.release,
+    )
   }
 }
 
-proof fn cut_halves(audio: Recording, start: Int, times: Int) {
-  spec end = start + times * audio.release
+// One release gets the target at least 5/8 of the way back.
+proof fn cut_after_one_release(audio: Recording, start: Int) {
+  require audio.is_quiet(start + 2 - audio.length, start + audio.release + 1)
+  claim 8 * (full - audio.target(start + audio.release)) <= 3 * (full - audio.target(start))
 
-  require 0 <= times <= 31, audio.is_quiet(start + 2 - audio.length, end + 1)
+  cut_fades(audio, start, audio.release)
+}
 
-  claim full - audio.target(end) < 1 << (31 - times)
+// The most that can be left of any cut after this many releases.
+spec fn most_left(releases: Int) -> Int {
+  if releases <= 0 { full } else { most_left(releases - 1) * 3 / 8 }
+}
 
-  decreases times
+proof fn cut_after_releases(audio: Recording, start: Int, releases: Int) {
+  spec end = start + releases * audio.release
 
-  if times > 0 {
-    cut_halves(audio, start, times - 1)
-    cut_fades(audio, end - audio.release, audio.release)
+  require releases >= 0, audio.is_quiet(start + 2 - audio.length, end + 1)
+
+  claim full - audio.target(end) <= most_left(releases)
+
+  decreases releases
+
+  if releases > 0 {
+    cut_after_releases(audio, start, releases - 1)
+    cut_after_one_release(audio, end - audio.release)
   }
 }
 
