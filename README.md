@@ -38,10 +38,11 @@ past its full scale first, and the ceiling brings it back within range.
 |-|-|-|
 | `ceiling` | 1 to 2^31 - 1 | Every output sample is between `-ceiling` and `ceiling`. |
 | `look_ahead` | 0 to 2^31 - 1 samples | The delay, and how long the gain has to ease down. Each sample of it takes 24 bytes. With 0, the gain drops at once. |
-| `release` | 1 sample or more | How long the gain takes to get 63% of the way back after a peak. |
+| `release` | 1 sample or more | How long the gain takes to get 63% of the way back after a peak. Easing adds up to `look_ahead` more. |
 
 A setting that's out of range panics. To check one that a user typed, call `Ceiling.of(n)`,
-`LookAhead.of(n)` or `Release.of(n)`, which return none if it is.
+`LookAhead.of(n)` or `Release.of(n)`, which return none if it is. `SlidingMax.new` panics if its
+length is under 1.
 
 For each sample, the limiter sets a target: the gain that brings the loudest of the last
 `look_ahead + 1` samples down to the ceiling. A target can fall at once, but rises by only
@@ -49,6 +50,9 @@ For each sample, the limiter sets a target: the gain that brings the loudest of 
 `look_ahead + 1` targets, and rounded to the nearest. So the gain falls in a straight line ahead of
 a lone peak, which lands on the ceiling without being clipped, and then recovers exponentially. At
 most `look_ahead + 22 * release` samples after the last peak, the audio is untouched again.
+
+Gains have 31 bits. So a peak above 2^30 can land 1 under the ceiling. Each rise is rounded up, so
+recovery is quicker than `release` says if that's many minutes, or a peak barely passes the ceiling.
 
 ## Speed and memory
 These are the times for twenty minutes at 48 kHz (57.6 million samples), on one core of an Intel
@@ -115,8 +119,9 @@ Checked by the compiler: `push`, `process` and `drain` never allocate or free me
 Only tested:
 - The time for each sample. Twenty minutes take seconds, and a window of two million takes at most 4
   times as long as one of 250, on speech, noise, a falling run and a sawtooth.
-- The loudest sample is turned down no more than it needs, the gain only falls ahead of a lone peak
-  and only rises after it, and one `release` gets it 63% of the way back.
+- The loudest sample is turned down no more than it needs, or 1 more if it's above 2^30.
+- The gain only falls ahead of a lone peak and only rises after it, and it's 63% of the way back
+  after `release + look_ahead` samples.
 - The built vector code gives what single steps do, on twenty minutes of audio. The proofs are of
   the source.
 

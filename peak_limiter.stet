@@ -38,7 +38,8 @@ pub data Settings {
   ceiling: Ceiling,
   // How many samples the audio is delayed by, which is how long the gain has to ease down.
   look_ahead: LookAhead,
-  // How many samples it takes, after a peak, for the gain to get 63% of the way back.
+  // How many samples it takes, after a peak, for the gain to get 63% of the way back. Easing adds
+  // up to `look_ahead` more.
   release: Release,
 }
 

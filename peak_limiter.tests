@@ -202,7 +202,10 @@ test "no sample is turned up or flipped" (input: List<i32>, short: Short) {
 test "the loudest sample is turned down no more than it needs" (input: List<i32>, short: Short) {
   at = input.find_max_by(sample => sample.abs()) else return
   needed = min(Int(input[at].abs()), short.ceiling)
-  expect needed - 1 <= undelayed(input, short.settings())[at].abs() <= needed
+
+  // Above 2^30, the gain's smallest step moves a sample by more than rounding makes up for.
+  slack = if input[at].abs() > 1 << 30 { 1 } else { 0 }
+  expect needed - slack <= undelayed(input, short.settings())[at].abs() <= needed
 }
 
 test "the gain never jumps" (levels: List<u8>, look_ahead: ShortLookAhead, release: Release) {
@@ -226,4 +229,19 @@ test "audio is untouched until the ramp starts, and again once the release is ov
   expect output[..ramp_at] == input[..ramp_at] and output[ramp_at] != input[ramp_at]
   expect output[ramp_at..peak_at].reversed().is_sorted() and output[peak_at + 1..].is_sorted()
   expect output[recovered_at..] == input[recovered_at..]
+}
+
+// How far the gain has got back, as a percentage, `later` samples after a lone peak halved it.
+fn percent_recovered(look_ahead: Int, release: Int, later: Int) -> Int {
+  ceiling = 1 << 29
+  var input = List.filled(later + 1, i32(ceiling))
+  input[0] = i32(2 * ceiling)
+  output = undelayed(input, Settings { ceiling, look_ahead, release })
+  200 * Int(output[later]) / ceiling - 100
+}
+
+test "the gain gets 63% of the way back in one release, plus at most the look-ahead" {
+  (look_ahead, release) = (each(0, 240, 4800), each(480, 4800, 48_000))
+  expect percent_recovered(look_ahead, release, later: release) <= 63
+  expect percent_recovered(look_ahead, release, later: release + look_ahead) >= 63
 }
