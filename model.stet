@@ -146,7 +146,6 @@ pub proof fn recovers(audio: Recording, at: Int) {
 
   claim audio.output(at) == audio.delayed(at)
 
-  prove most_left(22) == 0 by { unfold most_left(22) 23 }
   prove every earlier in at - look_ahead..at + 1 { audio.target(earlier) == full } by {
     cut_after_releases(audio, earlier - 22 * audio.release, 22)
   }

@@ -63,14 +63,8 @@ proof fn shrinking_outruns_growth(before: Int, after: Int, count: Int, release: 
   require count >= 0, release >= 1, before >= 0, after * release <= before * (release - 1)
   claim after * growth(count + 1, release) <= before * growth(count, release)
 
+  // The series grows by at most 1/`release` of its new value.
   prove growth(count + 1, release) * (release - 1) <= growth(count, release) * release
-
-  mul_monotonic(after * release, before * (release - 1), growth(count + 1, release))
-  mul_monotonic(
-    growth(count + 1, release) * (release - 1),
-    growth(count, release) * release,
-    before,
-  )
 }
 
 // So over `count` samples, a cut shrinks by at least as much as that series grows.
