@@ -8,7 +8,12 @@
 - SPEC.md doesn't mention channels, so a limiter takes one. Two limiters on a stereo pair turn each
   side down separately, which can move a voice sideways. Should channels be linked?
 - "No output sample exceeds the ceiling" is taken to be about the samples themselves, in both
-  directions. The wave that a player draws between them (the "true peak") can go a little higher.
+  directions. The wave that a player draws between them (the "true peak") can go higher: by 3 dB
+  for a tone at a quarter of the sample rate. Should that be limited too?
+- "Nothing is allocated after setup" is taken to mean that the allocator isn't called. The system
+  still supplies a ring's pages as they're first used, so `process` took about 2,200 page faults
+  with a 10 s look-ahead, and 2 with 5 ms. Should setup touch every page, for live audio? It would
+  then always use its full memory.
 - Rule 7 has one exception. A look-ahead of over 1.43 billion samples (8 hours, and 34 GB) goes a
   sample at a time, which takes about six times as long on speech. Should it be refused instead?
 

@@ -106,15 +106,18 @@ These are proved for all audio and all settings:
   that are still made at run time, but they're proved never to fail.
 - The limiter's window covers `look_ahead + 1` samples, and its delay's rings have at most 191 slots
   more than that.
-- Each call on the deque looks up a few slots of its ring for each value, apart from one for each
-  candidate that it evicts. So the look-ups are amortised constant, whatever the window's length.
+- A look-ahead of up to eight hours at 48 kHz isn't too long to go 64 samples at a time.
+- The deque calls `slot`, which finds a candidate in its ring, a few times for each value and once
+  for each candidate that it evicts. So those calls are amortised constant for any window's length.
 
-The last one doesn't count the search through a batch, or any work outside candidates.stet, such as
-how often the deque is called. No proof says that a sample does skip the deque when it could, or
-that the release is guessed well. Those only affect speed. The proofs take it that there's enough
-memory for setup, and that the settings are in range, which is checked where a caller makes them.
+That doesn't prove the work constant. It leaves out any code that reads the ring without `slot`, the
+search through a batch, and all work outside candidates.stet. No proof says that a sample does skip
+the deque or go in a row when it could, or that the release is guessed well. Those only affect
+speed. The proofs take it that there's enough memory for setup, and that the settings are in range,
+which is checked where a caller makes them.
 
-Checked by the compiler: `push`, `process` and `drain` never allocate or free memory.
+Checked by the compiler, for native builds: `push`, `process` and `drain` never allocate or free
+memory. The system may still wait to supply a page of a long ring until it's first used.
 
 Only tested:
 - The time for each sample. Twenty minutes take seconds, and a window of two million takes at most 4
