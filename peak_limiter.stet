@@ -19,12 +19,14 @@ must not panic
 
 import ./delay { Delay }
 import ./gain { Cut }
+import ./meter
 import ./model { Recording }
 import ./row
 import ./sliding_max
 import ./targets { Targets }
 
 pub type SlidingMax = sliding_max.SlidingMax
+pub type TruePeakMeter = meter.TruePeakMeter
 
 pub type Ceiling = Int where 1 <= it <= i32.max_value()
 

@@ -1,4 +1,4 @@
-// The limiter as README.md describes it, worked out for a whole recording at once by scanning. It
+// The package as README.md describes it, worked out for a whole recording at once by scanning. It
 // shares no code with the real one.
 
 const full = 2_147_483_648
@@ -47,4 +47,25 @@ pub fn limited_sparsely(input: [i32], ceiling: Int, look_ahead: Int, release: In
 test "the two plain versions agree" (input: List<i32>, ceiling: u16, look_ahead: u8, release: u16) {
   expect limited_sparsely(input, 1 + Int(ceiling), look_ahead % 8, 1 + Int(release))
     == limited(input, 1 + Int(ceiling), look_ahead % 8, 1 + Int(release))
+}
+
+const rows: List<List<Int>> = [
+  [14, 90, -161, 272, -487, 1125, 7964, -838, 390, -218, 122, -68],
+  [-239, 240, -424, 730, -1364, 3810, 6388, -1641, 832, -477, 271, -155],
+]
+
+// The meter's reading for each sample of one channel.
+pub fn readings(samples: [i32]) -> List<Int> {
+  padded = List.filled(11, 0) + samples.map(sample => Int(sample))
+  both_ways = rows + rows.map(row => row.reversed())
+  List.filled_by(samples.size, at => {
+    var reading = padded[at + 11].abs()
+    for row in both_ways {
+      var sum = 0
+      for k, weight in row { sum += weight * padded[at + k] }
+      reading = max(reading, (sum.abs() + 8191) / 8192)
+    }
+
+    reading
+  })
 }

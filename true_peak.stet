@@ -1,0 +1,53 @@
+// What the meter should read, as README.md describes it. This is only for proofs, and shares no
+// code with the real one.
+
+// There's silence before the start, and after the end.
+pub spec fn sample(samples: [i32], at: Int) -> Int {
+  if 0 <= at < samples.size { samples[at] } else { 0 }
+}
+
+// One of the four sums of the twelve samples that end at `at`.
+pub spec fn sum(samples: [i32], at: Int, row: Int) -> Int {
+  opaque
+
+  match row {
+    0 => weighted(samples, at, [14, 90, -161, 272, -487, 1125, 7964, -838, 390, -218, 122, -68])
+    1 => weighted(samples, at, [-68, 122, -218, 390, -838, 7964, 1125, -487, 272, -161, 90, 14])
+    2 => weighted(samples, at, [
+      -239, 240, -424, 730, -1364, 3810, 6388, -1641, 832, -477, 271, -155,
+    ])
+    else =>
+      weighted(samples, at, [-155, 271, -477, 832, -1641, 6388, 3810, -1364, 730, -424, 240, -239])
+  }
+}
+
+spec fn weighted(samples: [i32], at: Int, weights: [Int; 12]) -> Int {
+  weights[0] * sample(samples, at - 11)
+    + weights[1] * sample(samples, at - 10)
+    + weights[2] * sample(samples, at - 9)
+    + weights[3] * sample(samples, at - 8)
+    + weights[4] * sample(samples, at - 7)
+    + weights[5] * sample(samples, at - 6)
+    + weights[6] * sample(samples, at - 5)
+    + weights[7] * sample(samples, at - 4)
+    + weights[8] * sample(samples, at - 3)
+    + weights[9] * sample(samples, at - 2)
+    + weights[10] * sample(samples, at - 1)
+    + weights[11] * sample(samples, at)
+}
+
+pub spec fn height(samples: [i32], at: Int, row: Int) -> Int {
+  sum(samples, at, row).abs().ceil_div(8192)
+}
+
+// The reading for the sample at `at`.
+pub spec fn reading(samples: [i32], at: Int) -> Int {
+  opaque
+
+  claim sample(samples, at).abs() <= result < 1 << 33
+
+  max(
+    max(max(height(samples, at, 0), height(samples, at, 1)), sample(samples, at).abs()),
+    max(height(samples, at, 2), height(samples, at, 3)),
+  )
+}
