@@ -17,8 +17,9 @@ pub type Cut = i32 where it >= 0
 // How far a sample is from silence, in either direction. The lowest i32 is the farthest.
 pub type Level = Int where 1 <= it <= 1 << 31
 
-// The largest gain that keeps a peak at or under the ceiling.
-pub fn for_peak(peak: Level, ceiling: Level) -> Gain {
+// The largest gain that keeps a peak at or under the ceiling. A true peak can be higher than any
+// sample.
+pub fn for_peak(peak: Int, ceiling: Level) -> Gain {
   claim result * peak <= ceiling * unity
   claim result == unity or (result + 1) * peak > ceiling * unity
   claim result == model.allowed(peak, ceiling)

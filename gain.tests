@@ -7,6 +7,10 @@ test "the loudest sample can be brought down to the lowest ceiling" {
   expect apply(for_peak(1 << 31, 1), i32.min_value()) == -1
 }
 
+test "a true peak that's higher than any sample is brought down to the ceiling" {
+  expect for_peak(1 << 32, 1000) == 500
+}
+
 test "samples are rounded to the nearest, on both sides of silence" {
   expect [i32(3), 5, -3, -5].map(sample => apply(unity / 4, sample)) == [1, 1, -1, -1]
 }

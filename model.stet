@@ -6,13 +6,30 @@ part proofs/model
 // The gain that leaves a sample as it is.
 pub const full = 2_147_483_648
 
-// Some audio, and the settings that it's limited with. The window covers `length` samples.
-pub spec data Recording { samples: List<i32>, ceiling: Int, length: Int, release: Int }
-  where ceiling >= 1 and length >= 1 and release >= 1
+// One channel of audio, and the settings that it's limited with.
+pub spec data Recording {
+  samples: List<i32>,
+  levels: List<Int>,  // What the gain has to bring within the ceiling, as each sample comes in.
+  ceiling: Int,
+  window: Int,  // How many levels a target is low enough for.
+  length: Int,  // How many targets a gain is the mean of.
+  release: Int,
+}
+  where ceiling >= 1
+    and window >= length >= 1
+    and release >= 1
+    and levels.size == samples.size
+    and every level in levels { 0 <= level <= ceiling * full }
 
 // There's silence before the start.
 pub spec fn Recording.sample(self, at: Int) -> i32 {
   if 0 <= at < @samples.size { @samples[at] } else { 0 }
+}
+
+pub spec fn Recording.level(self, at: Int) -> Int {
+  claim 0 <= result <= @ceiling * full
+
+  if 0 <= at < @levels.size { @levels[at] } else { 0 }
 }
 
 // The largest gain that keeps a level within the ceiling.
@@ -22,7 +39,7 @@ pub spec fn allowed(level: Int, ceiling: Int) -> Int {
   require ceiling >= 1
   claim 0 <= result <= full
   claim if level <= ceiling { result == full }
-  claim if level <= full { result >= 1 }
+  claim if level <= ceiling * full { result >= 1 }
 
   if level <= ceiling { full } else { ceiling * full / level }
 }
@@ -37,9 +54,9 @@ pub spec fn risen(gain: Int, release: Int) -> Int {
   full - (full - gain) * (full - full.ceil_div(release)) / full
 }
 
-pub spec fn Recording.allowed_by(self, at: Int) -> Int { allowed(Int(@sample(at)).abs(), @ceiling) }
+pub spec fn Recording.allowed_by(self, at: Int) -> Int { allowed(@level(at), @ceiling) }
 
-// The largest gain that's allowed by every sample from `from` up to `to`.
+// The largest gain that's allowed by every level from `from` up to `to`.
 pub spec fn Recording.allowed_by_all(self, from: Int, to: Int) -> Int {
   opaque
 
@@ -60,7 +77,7 @@ pub spec fn Recording.target(self, at: Int) -> Int {
   decreases at + 1
 
   if at < 0 { return full }
-  min(@allowed_by_all(at + 1 - @length, at + 1), risen(@target(at - 1), @release))
+  min(@allowed_by_all(at + 1 - @window, at + 1), risen(@target(at - 1), @release))
 }
 
 // The sum of the targets from `from` up to `to`.
@@ -93,21 +110,24 @@ pub spec fn Recording.delayed(self, at: Int) -> i32 { @sample(at + 1 - @length) 
 
 pub spec fn Recording.output(self, at: Int) -> Int { scaled(@delayed(at), @gain(at)) }
 
-// Whether no sample from `from` up to `to` passes the ceiling.
+// Whether no level from `from` up to `to` passes the ceiling.
 pub spec fn Recording.is_quiet(self, from: Int, to: Int) -> Bool {
-  every at in from..to { Int(@sample(at)).abs() <= @ceiling }
+  every at in from..to { @level(at) <= @ceiling }
 }
 
 // Whether `longer` is this recording, carried on.
 pub spec fn Recording.leads_to(self, longer: Recording) -> Bool {
   @samples.is_prefix_of(longer.samples)
+    and @levels.is_prefix_of(longer.levels)
     and @ceiling == longer.ceiling
+    and @window == longer.window
     and @length == longer.length
     and @release == longer.release
 }
 
 // No sample comes out louder than the ceiling.
 pub proof fn stays_under_ceiling(audio: Recording, at: Int) {
+  require Int(audio.delayed(at)).abs() == audio.level(at + 1 - audio.length)
   claim -audio.ceiling <= audio.output(at) <= audio.ceiling
 
   from = at + 1 - audio.length
@@ -127,9 +147,9 @@ pub proof fn only_turns_down(audio: Recording, at: Int) {
   claim min(audio.delayed(at), 0) <= audio.output(at) <= max(audio.delayed(at), 0)
 }
 
-// Until a sample passes the ceiling, the audio is only delayed.
+// Until a level passes the ceiling, the audio is only delayed.
 pub proof fn leaves_quiet_audio(audio: Recording, at: Int) {
-  require every earlier in 0..at + 1 { Int(audio.sample(earlier)).abs() <= audio.ceiling }
+  require every earlier in 0..at + 1 { audio.level(earlier) <= audio.ceiling }
   claim audio.output(at) == audio.delayed(at)
 
   prove every earlier in at + 1 - audio.length..at + 1 { audio.target(earlier) == full } by {
@@ -142,7 +162,7 @@ pub proof fn leaves_quiet_audio(audio: Recording, at: Int) {
 pub proof fn recovers(audio: Recording, at: Int) {
   spec look_ahead = audio.length - 1
 
-  require audio.is_quiet(at + 1 - 2 * look_ahead - 22 * audio.release, at + 1)
+  require audio.is_quiet(at + 2 - audio.window - look_ahead - 22 * audio.release, at + 1)
 
   claim audio.output(at) == audio.delayed(at)
 

@@ -57,7 +57,9 @@ pub type Limiter {
 internal spec fn recording(samples: [i32], settings: Settings) -> Recording {
   Recording {
     samples,
+    levels: samples.map(sample => Int(sample).abs()),
     ceiling: settings.ceiling,
+    window: settings.look_ahead + 1,
     length: settings.look_ahead + 1,
     release: settings.release,
   }
@@ -135,7 +137,9 @@ spec fn Stages.follows(self, audio: Recording, now: Int) -> Bool {
 }
 
 spec fn is_input(block: [i32], audio: Recording, start: Int, from: Int) -> Bool {
-  every k in max(from, 0)..block.size { block[k] == audio.sample(start + k) }
+  every k in max(from, 0)..block.size {
+    block[k] == audio.sample(start + k) and block[k].abs() == audio.level(start + k)
+  }
 }
 
 spec fn is_output(block: [i32], audio: Recording, start: Int, to: Int) -> Bool {
@@ -151,7 +155,7 @@ fn Stages.process_singly(edit self, edit block: [i32], audio: ProofOnly<Recordin
   for at in 0..block.size {
     invariant @follows(audio, start + at) and is_input(block, audio, start, at)
 
-    block[at] = @delay.step(block[at], @targets.step(block[at], audio), audio)
+    block[at] = @delay.step(block[at], @targets.step(block[at].abs(), audio), audio)
   }
 }
 

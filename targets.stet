@@ -11,7 +11,10 @@ import ./gain { Cut, Level, unity }
 import ./release { Release }
 import ./row
 
-type Length = u32 where 1 <= it <= 1 << 31
+// This leaves room for a window that's longer than the longest look-ahead.
+const max_length = (1 << 31) + row.size
+
+type Length = u32 where 1 <= it <= max_length
 
 pub type Targets {
   ceiling: Level,
@@ -32,7 +35,7 @@ pub type Targets {
 // that was left out of the deque makes no difference.
 pub spec fn Targets.follows(self, audio: Recording) -> Bool {
   audio.ceiling == @ceiling
-    and audio.length == @length
+    and audio.window == @length
     and audio.release == @release.time
     and unity - Int(@cut) == audio.target(@now.at - 1)
     and unity - Int(@floor) == allowed_by_front(@peaks.queue, @ceiling)
@@ -42,8 +45,16 @@ pub spec fn Targets.follows(self, audio: Recording) -> Bool {
 
 // `length` is how many samples the window covers.
 pub fn Targets.new(ceiling: Level, length: Size, release_time: Int) -> Targets {
-  require 1 <= length <= 1 << 31, release_time >= 1
-  spec silence = Recording { samples: [], ceiling, length, release: release_time }
+  require 1 <= length <= max_length, release_time >= 1
+  spec silence = Recording {
+    samples: [],
+    levels: [],
+    ceiling,
+    window: length,
+    length,
+    release: release_time,
+  }
+
   claim result.follows(silence) and result.now.at == 0
 
   Targets {
@@ -54,14 +65,14 @@ pub fn Targets.new(ceiling: Level, length: Size, release_time: Int) -> Targets {
   }
 }
 
-// Takes a sample, and returns its target.
-pub inline fn Targets.step(edit self, sample: i32, audio: ProofOnly<Recording>) -> Cut {
-  proved require @follows(audio), sample == audio.sample(@now.at)
+// Takes a sample's level, and returns its target.
+pub inline fn Targets.step(edit self, level: Int, audio: ProofOnly<Recording>) -> Cut {
+  proved require @follows(audio), level == audio.level(@now.at)
   claim @follows(audio) and @now.at == old @now.at + 1
   claim unity - Int(result) == audio.target(old @now.at)
   claim never panics
 
-  @step_ignoring(@ceiling, sample, audio)
+  @step_ignoring(@ceiling, level, audio)
 }
 
 // Has the same effect as a step for each sample of a row, and puts the targets in the first half of
@@ -74,7 +85,8 @@ pub inline fn Targets.step_row(
 ) {
   require samples.size == row.size
   spec start = old @now.at
-  proved require @follows(audio), every k in 0..row.size { samples[k] == audio.sample(@now.at + k) }
+  proved require @follows(audio),
+    every k in 0..row.size { samples[k].abs() == audio.level(@now.at + k) }
   claim @follows(audio) and @now.at == start + row.size
   claim every k in 0..row.size { unity - Int(cuts[k]) == audio.target(start + k) }
   claim never panics
@@ -102,7 +114,7 @@ pub inline fn Targets.step_row(
     // Until a loud sample comes or the front expires, the target can only hold or recover.
     calm = min((loud >> lane).trailing_zeros(), @samples_before_expiry(row.size - lane))
     if calm == 0 {
-      cuts[lane] = @step_ignoring(harmless, samples[lane], audio)
+      cuts[lane] = @step_ignoring(harmless, samples[lane].abs(), audio)
       lane += 1
     } else {
       prove every k in lane..lane + calm { not has_bit(loud, k) }
@@ -131,19 +143,19 @@ pub inline fn Targets.step_row(
 inline fn Targets.step_ignoring(
   edit self,
   harmless: Int,
-  sample: i32,
+  level: Int,
   audio: ProofOnly<Recording>,
 ) -> Cut {
-  proved require @follows(audio), sample == audio.sample(@now.at)
-  proved require harmless >= 0, sample.abs() > harmless or is_harmless(audio, @now.at)
+  proved require @follows(audio), level == audio.level(@now.at)
+  proved require harmless >= 0, level > harmless or is_harmless(audio, @now.at)
   claim @follows(audio) and @now.at == old @now.at + 1
   claim unity - Int(result) == audio.target(old @now.at)
   claim never panics
 
-  is_loud = sample.abs() > harmless
+  is_loud = level > harmless
   if is_loud or @peaks.front()?.expires == @tick {
     @peaks.expire(@tick, @now)
-    if is_loud { @peaks.add(sample.abs(), @tick, @now) }
+    if is_loud { @peaks.add(level, @tick, @now) }
     peak = @peaks.front()?.value else @ceiling
     @floor = i32(unity - gain.for_peak(peak, @ceiling))
   }
@@ -164,7 +176,7 @@ inline fn Targets.step_ignoring(
 inline fn Targets.harmless_level(self, audio: ProofOnly<Recording>) -> u32 {
   proved require @follows(audio)
   claim every at in @now.at..@now.at + row.size {
-    level(audio, at) > result or is_harmless(audio, at)
+    audio.level(at) > result or is_harmless(audio, at)
   }
 
   claim never panics
@@ -175,7 +187,7 @@ inline fn Targets.harmless_level(self, audio: ProofOnly<Recording>) -> u32 {
   proof target_is_at_least_ceiling(audio, @now.at - 1)
 
   prove every at in @now.at..@now.at + row.size {
-    level(audio, at) > @ceiling * unity / highest or is_harmless(audio, at)
+    audio.level(at) > @ceiling * unity / highest or is_harmless(audio, at)
   } by {
     unreachable_is_harmless(audio, @now.at, at, highest)
   }
@@ -196,7 +208,7 @@ inline fn Targets.loud_lanes(
   require samples.size == row.size
   proved require audio.ceiling == @ceiling, audio.release == @release.time
   proved require every k in 0..row.size {
-    samples[k] == audio.sample(@now.at + k) and samples[k].abs() <= loudest
+    samples[k].abs() == audio.level(@now.at + k) and samples[k].abs() <= loudest
   }
 
   claim every k in 0..row.size {

@@ -9,11 +9,19 @@ test "a row leaves out no sample that would have lowered a target" {
 
     var singly = Targets(ceiling, length, release_time), in_rows = copy singly
     var cuts: [Cut; 2 * row.size] = [0; 2 * row.size]
-    audio: ProofOnly<Recording> =
-      proof_only(Recording { samples, ceiling, length, release: release_time })
+    audio: ProofOnly<Recording> = proof_only(
+      Recording {
+        samples,
+        levels: samples.map(sample => Int(sample).abs()),
+        ceiling,
+        window: length,
+        length,
+        release: release_time,
+      }
+    )
     for part in samples.chunks(row.size) {
       in_rows.step_row(part, edit cuts, audio)
-      expect cuts[..row.size] == part.map(sample => singly.step(sample, audio))
+      expect cuts[..row.size] == part.map(sample => singly.step(sample.abs(), audio))
     }
   }
 }

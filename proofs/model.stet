@@ -1,7 +1,7 @@
 part of model
 
 pub proof fn target_is_allowed(audio: Recording, from: Int, at: Int) {
-  require from <= at < from + audio.length
+  require from <= at < from + audio.window
   claim audio.target(at) <= audio.allowed_by(from)
 }
 
@@ -34,7 +34,7 @@ pub proof fn scaling_turns_down(sample: Int, gain: Int) {
 }
 
 proof fn quiet_target_is_full(audio: Recording, at: Int) {
-  require every earlier in 0..at + 1 { Int(audio.sample(earlier)).abs() <= audio.ceiling }
+  require every earlier in 0..at + 1 { audio.level(earlier) <= audio.ceiling }
   claim audio.target(at) == full
   decreases at + 1
 
@@ -43,7 +43,7 @@ proof fn quiet_target_is_full(audio: Recording, at: Int) {
 
 // While the window is quiet, a cut loses at least 1/`release` of itself with each sample.
 proof fn cut_shrinks(audio: Recording, at: Int) {
-  require audio.is_quiet(at + 1 - audio.length, at + 1)
+  require audio.is_quiet(at + 1 - audio.window, at + 1)
   claim (full - audio.target(at)) * audio.release
     <= (full - audio.target(at - 1)) * (audio.release - 1)
 
@@ -69,7 +69,7 @@ proof fn shrinking_outruns_growth(before: Int, after: Int, count: Int, release: 
 
 // So over `count` samples, a cut shrinks by at least as much as that series grows.
 proof fn cut_fades(audio: Recording, start: Int, count: Int) {
-  require count >= 0, audio.is_quiet(start + 2 - audio.length, start + count + 1)
+  require count >= 0, audio.is_quiet(start + 2 - audio.window, start + count + 1)
   claim (full - audio.target(start + count)) * growth(count, audio.release)
     <= (full - audio.target(start)) * growth(0, audio.release)
   decreases count
@@ -89,7 +89,7 @@ proof fn cut_fades(audio: Recording, start: Int, count: Int) {
 
 // One release gets the target at least 5/8 of the way back.
 proof fn cut_after_one_release(audio: Recording, start: Int) {
-  require audio.is_quiet(start + 2 - audio.length, start + audio.release + 1)
+  require audio.is_quiet(start + 2 - audio.window, start + audio.release + 1)
   claim 8 * (full - audio.target(start + audio.release)) <= 3 * (full - audio.target(start))
 
   cut_fades(audio, start, audio.release)
@@ -103,7 +103,7 @@ spec fn most_left(releases: Int) -> Int {
 proof fn cut_after_releases(audio: Recording, start: Int, releases: Int) {
   spec end = start + releases * audio.release
 
-  require releases >= 0, audio.is_quiet(start + 2 - audio.length, end + 1)
+  require releases >= 0, audio.is_quiet(start + 2 - audio.window, end + 1)
 
   claim full - audio.target(end) <= most_left(releases)
 
@@ -129,7 +129,7 @@ pub proof fn same_target(audio: Recording, longer: Recording, at: Int) {
   decreases at + 1
 
   if at >= 0 { same_target(audio, longer, at - 1) }
-  same_allowed(audio, longer, at + 1 - audio.length, at + 1)
+  same_allowed(audio, longer, at + 1 - audio.window, at + 1)
 }
 
 pub proof fn same_total(audio: Recording, longer: Recording, from: Int, to: Int) {

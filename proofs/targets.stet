@@ -2,25 +2,21 @@
 
 part of targets
 
-spec fn level(audio: Recording, at: Int) -> Int { Int(audio.sample(at)).abs() }
-
 // Whether the release alone keeps the target low enough for a sample, for as long as it's in the
 // window.
 spec fn is_harmless(audio: Recording, at: Int) -> Bool {
   opaque
-  every now in at..at + audio.length {
+  every now in at..at + audio.window {
     risen(audio.target(now - 1), audio.release) <= audio.allowed_by(at)
   }
 }
 
 spec fn are_levels(peaks: [Entry], audio: Recording) -> Bool {
-  every peak in peaks { peak.value >= 1 and peak.value == level(audio, peak.at) }
+  every peak in peaks { peak.value >= 1 and peak.value == audio.level(peak.at) }
 }
 
 spec fn accounts_for(peaks: [Entry], audio: Recording, from: Int, to: Int) -> Bool {
-  every at in from..to {
-    covers(peaks, at, level(audio, at)) or is_harmless(audio, at)
-  }
+  every at in from..to { covers(peaks, at, audio.level(at)) or is_harmless(audio, at) }
 }
 
 spec fn allowed_by_front(peaks: [Entry], ceiling: Int) -> Int {
@@ -76,11 +72,11 @@ proof fn unreachable_is_harmless(audio: Recording, start: Int, at: Int, highest:
   spec rise = risen(first, audio.release) - first
 
   require start <= at < start + row.size, highest >= 1
-  require highest == min(unity, first + rise * (audio.length + row.size))
+  require highest == min(unity, first + rise * (audio.window + row.size))
 
-  claim if level(audio, at) <= audio.ceiling * unity / highest { is_harmless(audio, at) } by {
-    safe_gain_is_allowed(level(audio, at), audio.ceiling, highest)
-    prove every now in at..at + audio.length {
+  claim if audio.level(at) <= audio.ceiling * unity / highest { is_harmless(audio, at) } by {
+    safe_gain_is_allowed(audio.level(at), audio.ceiling, highest)
+    prove every now in at..at + audio.window {
       risen(audio.target(now - 1), audio.release) <= highest
     } by {
       recovers_slowly(audio, start, now)
@@ -109,13 +105,13 @@ proof fn drop_allows_a_rise(
 proof fn falling_is_harmless(audio: Recording, at: Int, loudest: Int, drop: Int) {
   spec rise = risen(0, audio.release)
 
-  require level(audio, at - 1) <= loudest <= unity
+  require audio.level(at - 1) <= loudest <= unity
   require drop == (loudest * rise).ceil_div(allowed(loudest, audio.ceiling))
 
-  claim if level(audio, at) <= max(0, level(audio, at - 1) - drop) { is_harmless(audio, at) } by {
-    if level(audio, at) > 0 {
-      drop_allows_a_rise(level(audio, at - 1), level(audio, at), loudest, drop, audio.ceiling, rise)
-      prove every now in at..at + audio.length {
+  claim if audio.level(at) <= max(0, audio.level(at - 1) - drop) { is_harmless(audio, at) } by {
+    if audio.level(at) > 0 {
+      drop_allows_a_rise(audio.level(at - 1), audio.level(at), loudest, drop, audio.ceiling, rise)
+      prove every now in at..at + audio.window {
         risen(audio.target(now - 1), audio.release) <= audio.allowed_by(at)
       }
     }
@@ -124,9 +120,9 @@ proof fn falling_is_harmless(audio: Recording, at: Int, loudest: Int, drop: Int)
 
 // The deque still accounts for the window once it has slid on to the sample at `now`.
 proof fn slides(audio: Recording, before: [Entry], after: [Entry], now: Int, is_added: Bool) {
-  spec from = now + 1 - audio.length
+  spec from = now + 1 - audio.window
   spec left = queue.expired(before, from - 1)
-  spec newest = Entry { value: level(audio, now), at: now }
+  spec newest = Entry { value: audio.level(now), at: now }
 
   require accounts_for(before, audio, from, now), is_added or is_harmless(audio, now)
   require after == if is_added { queue.added(left, newest) } else { left }
@@ -135,23 +131,23 @@ proof fn slides(audio: Recording, before: [Entry], after: [Entry], now: Int, is_
 
   // Each sample that was covered still is.
   prove every at in from..now + 1 {
-    covers(after, at, level(audio, at)) or is_harmless(audio, at)
+    covers(after, at, audio.level(at)) or is_harmless(audio, at)
   } by {
     if at < now {
       // What expires is too old to have covered it.
-      queue.expiring_keeps_cover(before, from - 1, at, level(audio, at))
+      queue.expiring_keeps_cover(before, from - 1, at, audio.level(at))
     }
 
     if is_added {
       // The new sample covers all that it evicts.
-      queue.adding_keeps_cover(left, newest, at, level(audio, at))
+      queue.adding_keeps_cover(left, newest, at, audio.level(at))
     }
   }
 }
 
 // So its front is all that a target needs to know of the window.
 proof fn front_sets_target(audio: Recording, peaks: [Entry], now: Int) {
-  spec from = now + 1 - audio.length
+  spec from = now + 1 - audio.window
   spec lowest =
     min(allowed_by_front(peaks, audio.ceiling), risen(audio.target(now - 1), audio.release))
 
@@ -161,8 +157,8 @@ proof fn front_sets_target(audio: Recording, peaks: [Entry], now: Int) {
   claim audio.target(now) == lowest
 
   prove every at in from..now + 1 { lowest <= audio.allowed_by(at) } by {
-    if covers(peaks, at, level(audio, at)) {
-      louder_allows_less(level(audio, at), peaks[0].value, audio.ceiling)
+    if covers(peaks, at, audio.level(at)) {
+      louder_allows_less(audio.level(at), peaks[0].value, audio.ceiling)
     }
   }
 }
@@ -183,8 +179,8 @@ proof fn calm_run(
     audio.release == fade.time,
     is_ordered(peaks),
     are_levels(peaks, audio)
-  require is_within(peaks, start + count - audio.length, start)
-  require accounts_for(peaks, audio, start + 1 - audio.length, start + count)
+  require is_within(peaks, start + count - audio.window, start)
+  require accounts_for(peaks, audio, start + 1 - audio.window, start + count)
   require unity - Int(floor) == allowed_by_front(peaks, audio.ceiling)
   require unity - Int(cut) == audio.target(start - 1), fade.follows(cuts, count, cut, floor)
   claim every k in 0..count { unity - Int(cuts[k]) == audio.target(start + k) }
@@ -212,7 +208,7 @@ proof fn stays_harmless(audio: Recording, longer: Recording, at: Int) {
   require audio.leads_to(longer), at < audio.samples.size, is_harmless(audio, at)
   claim is_harmless(longer, at)
 
-  prove every now in at..at + audio.length {
+  prove every now in at..at + audio.window {
     risen(longer.target(now - 1), audio.release) <= longer.allowed_by(at)
   } by {
     more_audio_lowers_targets(audio, longer, now - 1)
