@@ -56,6 +56,13 @@ pub fn TruePeakMeter.push(edit self, sample: i32) -> Reading {
   max(highest.ceil_div(scale), Int(sample).abs())
 }
 
+// The sample that the next `push` will forget.
+internal fn TruePeakMeter.oldest(self) -> i32 {
+  claim result == true_peak.sample(@pushed, @pushed.size - span)
+
+  @recent[0]
+}
+
 // The larger magnitude of what a filter and its mirror image give.
 inline fn height(recent: [i32; span], filter: [i16; span]) -> Int {
   var forward = 0, backward = 0

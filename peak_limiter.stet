@@ -18,6 +18,7 @@ pub module
 must not panic
 
 import ./delay { Delay }
+import ./delivery
 import ./gain { Cut }
 import ./meter
 import ./model { Recording }
@@ -27,6 +28,11 @@ import ./targets { Targets }
 
 pub type SlidingMax = sliding_max.SlidingMax
 pub type TruePeakMeter = meter.TruePeakMeter
+pub type DeliveryLimiter = delivery.DeliveryLimiter
+pub type DeliverySettings = delivery.DeliverySettings
+pub type DeliveryCeiling = delivery.DeliveryCeiling
+pub type DeliveryLookAhead = delivery.DeliveryLookAhead
+pub type Channels = delivery.Channels
 
 pub type Ceiling = Int where 1 <= it <= i32.max_value()
 

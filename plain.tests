@@ -69,3 +69,24 @@ pub fn readings(samples: [i32]) -> List<Int> {
     reading
   })
 }
+
+pub fn channel(audio: [i32], channels: Int, index: Int) -> List<i32> {
+  List.filled_by(audio.size / channels, frame => audio[frame * channels + index])
+}
+
+// Each frame's highest reading in any channel, with eleven silent frames added at the end.
+pub fn loudest_readings(audio: [i32], channels: Int) -> List<Int> {
+  padded = audio + List.filled(11 * channels, i32(0))
+  var loudest = List.filled(padded.size / channels, 0)
+  for index in 0..channels {
+    for frame, reading in readings(channel(padded, channels, index)) {
+      loudest[frame] = max(loudest[frame], reading)
+    }
+  }
+
+  loudest
+}
+
+pub fn true_peak(audio: [i32], channels: Int) -> Int {
+  loudest_readings(audio, channels).max() else panic("there are at least eleven readings")
+}

@@ -51,3 +51,11 @@ pub spec fn reading(samples: [i32], at: Int) -> Int {
     max(height(samples, at, 2), height(samples, at, 3)),
   )
 }
+
+// One channel of some interleaved audio, which may end in the middle of a frame.
+pub spec fn channel(samples: [i32], channels: Int, index: Int) -> [i32] {
+  require channels >= 1
+
+  size = samples.size / channels + if index < samples.size % channels { 1 } else { 0 }
+  range_list(0, size).map(frame => i32(sample(samples, frame * channels + index)))
+}
