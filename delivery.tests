@@ -1,5 +1,7 @@
+import random
 import sim
 import tasks
+import ./demo/speech
 import ./peak_limiter { Limiter, Settings }
 import ./plain
 
@@ -111,4 +113,139 @@ test "a setting that's out of range panics" {
   expect is_refused(1000, 48, 0, 1)
   expect is_refused(1000, 47, 1, 1)
   expect is_refused(999, 48, 1, 1)
+}
+
+// A number from 0 to 2^31 - 1, which is as likely to have any number of bits as another.
+fn any_scale(edit rng: random.Rng) -> Int { rng.below(1 << rng.below(32)) }
+
+fn any_settings(edit rng: random.Rng) -> DeliverySettings {
+  DeliverySettings {
+    ceiling: if rng.chance(0.1) { high } else { max(1000, any_scale(edit rng)) },
+    look_ahead: 48 + rng.below(1 << rng.below(8)),
+    release: 1 + if rng.chance(0.7) { rng.below(4) } else { any_scale(edit rng) },
+    channels: 1 + rng.below(8),
+  }
+}
+
+// Bursts between long pauses. Their levels are far apart, so the gain moves steeply beside samples
+// of every size, and some of them only just reach the mark.
+fn any_audio(edit rng: random.Rng, settings: DeliverySettings) -> List<i32> {
+  mark = plain.mark(settings.ceiling, settings.look_ahead)
+  var audio = List<i32>()
+  for _ in 0..1 + rng.below(8) {
+    is_pause = rng.chance(0.3)
+    choices = [0, mark / 2, mark - 2 + rng.below(14), any_scale(edit rng), Int(high)]
+    levels = List.filled_by(settings.channels, _ => if is_pause {
+      mark / 3
+    } else {
+      choices[rng.below(choices.size)]
+    })
+
+    for _ in 0..1 + rng.below(if is_pause { 400 } else { 1 << rng.below(8) }) {
+      for level in levels {
+        audio.push(i32(if rng.chance(0.5) { level } else { -1 - level }))
+      }
+    }
+  }
+
+  audio
+}
+
+test "audio in blocks of any size is limited as the plain version says" (seed: Int) {
+  var rng = random.new(seed)
+  settings = any_settings(edit rng)
+  input = any_audio(edit rng, settings)
+  expect in_blocks(input, settings, [rng.below(4), 1 + rng.below(300), rng.below(20)])
+    == plain.delivered(
+      input, settings.channels, settings.ceiling, settings.look_ahead, settings.release,
+    )
+}
+
+// The tests below don't depend on the plain limiter, which would share a mistake in the design.
+
+fn lands_on_target(input: [i32], settings: DeliverySettings) -> Bool {
+  mark = plain.mark(settings.ceiling, settings.look_ahead)
+  output = delivered(input, settings)
+  if plain.true_peak(input, settings.channels) <= mark { return output == input }
+  mark <= plain.true_peak(output, settings.channels) <= settings.ceiling
+}
+
+test "a true peak that passes the mark comes out from the mark to the ceiling" (seed: Int) {
+  var rng = random.new(seed)
+  settings = any_settings(edit rng)
+  expect lands_on_target(any_audio(edit rng, settings), settings)
+}
+
+test "stereo speech comes out from the mark to the ceiling" {
+  voices = [speech.make(seconds: 1, seed: 1), speech.make(seconds: 1, seed: 2)]
+  input = List.filled_by(2 * speech.sample_rate, at => 4 * voices[at % 2][at / 2])
+  expect plain.true_peak(input, 2) > 29_204
+  expect lands_on_target(input, DeliverySettings { ..mono, channels: 2 })
+}
+
+test "the ceiling holds for a burst anywhere on the steepest ramps, down or up" {
+  settings = DeliverySettings {
+    ceiling: each(1000, 1 << 24),
+    look_ahead: 48,
+    release: 1,
+    channels: 2,
+  }
+
+  signs =
+    each([1, -1, 1, -1, 1, -1, -1, 1, -1, 1, -1, 1], [1, 1, -1, -1, 1, 1, -1, -1, 1, 1, -1, -1])
+  level = each(1, 50) * settings.ceiling
+  for start in 0..170 {
+    var input = List.filled(2 * 182, i32(0))
+    input[2 * 80] = low
+    for k, sign in signs { input[2 * (start + k) + 1] = i32(sign * level) }
+    expect lands_on_target(input, settings)
+  }
+}
+
+test "a frame that's far from any reading over the mark is untouched" (seed: Int) {
+  var rng = random.new(seed)
+  settings = any_settings(edit rng)
+  input = any_audio(edit rng, settings)
+  output = delivered(input, settings)
+  (mark, reach) = (plain.mark(settings.ceiling, settings.look_ahead), settings.look_ahead + 32)
+  loudest = plain.loudest_readings(input, settings.channels)
+  for at, sample in output {
+    if sample == input[at] { continue }
+    frame = at / settings.channels
+    expect loudest[frame..].first_items(reach + 1).any(reading => reading > mark)
+      or loudest[..frame].last_items(reach + 22 * settings.release).any(reading => reading > mark)
+  }
+}
+
+test "every channel gets the same gain, which never jumps" (seed: Int) {
+  var rng = random.new(seed)
+  settings = any_settings(edit rng)
+  var input = any_audio(edit rng, settings)
+
+  // The first channel is steady, so it shows each frame's gain to within half a sample.
+  steady = settings.ceiling / 2
+  for at in 0..input.size by settings.channels { input[at] = i32(steady) }
+  output = delivered(input, settings)
+  shown = plain.channel(output, settings.channels, 0).map(sample => Int(sample))
+  for at, sample in input {
+    error = Int(output[at]) * steady - Int(sample) * shown[at / settings.channels]
+    expect 2 * error.abs() <= steady + Int(sample).abs()
+  }
+
+  for frame in 1..shown.size {
+    expect (shown[frame] - shown[frame - 1]).abs() <= steady / (settings.look_ahead + 1) + 2
+  }
+}
+
+test "the gain falls ahead of a lone peak, and is 63% of the way back a release after its hold" {
+  (look_ahead, release) = (each(48, 240), each(480, 4800))
+  (steady, peak_at) = (1 << 20, 300)
+  var input = List.filled(peak_at + look_ahead + 32 + release + 1, i32(steady))
+  input[peak_at] = 1 << 30
+  output = delivered(input, DeliverySettings { ceiling: 1 << 29, look_ahead, release, channels: 1 })
+  (before, after) = (output[..peak_at], output[peak_at + 1..])
+  expect before.reversed().is_sorted() and after.is_sorted()
+
+  percents = after.map(sample => 100 * Int(sample - after[0]) / (steady - after[0]))
+  expect percents[release - 1] <= 63 <= percents[release + look_ahead + 21]
 }

@@ -90,3 +90,33 @@ pub fn loudest_readings(audio: [i32], channels: Int) -> List<Int> {
 pub fn true_peak(audio: [i32], channels: Int) -> Int {
   loudest_readings(audio, channels).max() else panic("there are at least eleven readings")
 }
+
+pub fn mark(ceiling: Int, look_ahead: Int) -> Int {
+  ceiling - (4 * ceiling / (look_ahead + 1) + 16)
+}
+
+// The delivery limiter's output, drained and trimmed of its delay.
+pub fn delivered(
+  input: [i32],
+  channels: Int,
+  ceiling: Int,
+  look_ahead: Int,
+  release: Int,
+) -> List<i32> {
+  (aim, kept) = (mark(ceiling, look_ahead) + 8, full - full.ceil_div(release))
+  loudest = loudest_readings(input, channels) + List.filled(look_ahead, 0)
+  var target = full
+  targets = List.filled_by(loudest.size, frame => {
+    target = full - (full - target) * kept / full
+    for reading in loudest[..=frame].last_items(look_ahead + 23) {
+      if reading > aim { target = min(target, aim * full / reading) }
+    }
+
+    target
+  })
+
+  List.filled_by(input.size, at => {
+    mean = targets[at / channels + 11..].first_items(look_ahead + 1).sum() / (look_ahead + 1)
+    i32((2 * Int(input[at]) * mean + full).floor_div(2 * full))
+  })
+}
