@@ -14,22 +14,19 @@ pub spec data Recording {
   window: Int,  // How many levels a target is low enough for.
   length: Int,  // How many targets a gain is the mean of.
   release: Int,
-}
-  where ceiling >= 1
-    and window >= length >= 1
-    and release >= 1
-    and levels.size == samples.size
-    and every level in levels { 0 <= level <= ceiling * full }
+} where ceiling >= 1 and window >= length >= 1 and release >= 1 and levels.size == samples.size
 
 // There's silence before the start.
 pub spec fn Recording.sample(self, at: Int) -> i32 {
   if 0 <= at < @samples.size { @samples[at] } else { 0 }
 }
 
+// No gain is low enough for a level above `ceiling * full`. `Targets.step` asks for exactly this
+// number, so its callers have to prove that theirs never are.
 pub spec fn Recording.level(self, at: Int) -> Int {
   claim 0 <= result <= @ceiling * full
 
-  if 0 <= at < @levels.size { @levels[at] } else { 0 }
+  if 0 <= at < @levels.size { @levels[at].clamp(0, @ceiling * full) } else { 0 }
 }
 
 // The largest gain that keeps a level within the ceiling.
