@@ -1,6 +1,6 @@
 // Checks that a long window costs about as much for each sample as a short one.
 
-import peak_limiter { Limiter, Settings, SlidingMax }
+import peak_limiter { DeliveryLimiter, DeliverySettings, Limiter, Settings, SlidingMax }
 import random
 import ../demo/speech { sample_rate }
 
@@ -19,7 +19,7 @@ const max_ratio = 4
 const max_rounds = 5
 
 // Blocks of 48 are too short for rows, so they take the limiter's other path.
-type Job = maximum | limiter(Size)
+type Job = maximum | limiter(Size) | delivery
 
 data TooSlow { audio: Text, job: Job }
 
@@ -35,7 +35,7 @@ fn main() {
 }
 
 fn compare(name: Str, input: [i32]) {
-  for job in [Job.maximum, :limiter(256), :limiter(48)] {
+  for job in [Job.maximum, :limiter(256), :limiter(48), :delivery] {
     var short = time(job, input, short_length), long = time(job, input, long_length)
     for _ in 1..max_rounds {
       if long <= short * max_ratio { break }
@@ -52,12 +52,20 @@ fn time(job: Job, input: [i32], length: Size) -> Duration {
   var audio = copy input
   var window = SlidingMax.new(length)
   var limiter = Limiter(Settings { ceiling: 29_204, look_ahead: length - 1, release: 4800 })
+  var stereo = DeliveryLimiter(DeliverySettings {
+    ceiling: 29_204,
+    look_ahead: length - 1,
+    release: 4800,
+    channels: 2,
+  })
+
   start = Clock.monotonic()
   match job {
     :maximum => for edit value in audio { value = i32(window.push(value)) }
     :limiter(block_size) => for at in 0..size by block_size {
       limiter.process(edit audio[at..min(at + block_size, size)])
     }
+    :delivery => stereo.process(edit audio)
   }
 
   elapsed = Clock.monotonic() - start
