@@ -184,7 +184,6 @@ inline fn Targets.harmless_level(self, audio: ProofOnly<Recording>) -> u32 {
   target = unity - Int(@cut)
   rise = gain.recovered(target, @release.decay) - target
   highest = min(unity, target + rise * (Int(@length) + row.size))
-  proof target_is_at_least_ceiling(audio, @now.at - 1)
 
   prove every at in @now.at..@now.at + row.size {
     audio.level(at) > @ceiling * unity / highest or is_harmless(audio, at)
@@ -192,7 +191,8 @@ inline fn Targets.harmless_level(self, audio: ProofOnly<Recording>) -> u32 {
     unreachable_is_harmless(audio, @now.at, at, highest)
   }
 
-  u32(@ceiling * unity / highest)
+  // After a level that's higher than any sample, they may all be harmless.
+  u32(min(@ceiling * unity / highest, u32.max_value()))
 }
 
 // A bit for each sample that could lower a target. That leaves out those on the way down from a

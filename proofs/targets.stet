@@ -41,14 +41,6 @@ proof fn rises_slow_down(lower: Int, higher: Int, time: Int) {
   claim 0 <= risen(higher, time) - risen(lower, time) <= higher - lower
 }
 
-proof fn target_is_at_least_ceiling(audio: Recording, at: Int) {
-  require audio.ceiling <= unity
-  claim audio.target(at) >= audio.ceiling
-  decreases at + 1
-
-  if at >= 0 { target_is_at_least_ceiling(audio, at - 1) }
-}
-
 // From `start` on, the target climbs no faster than it would on its first step.
 proof fn recovers_slowly(audio: Recording, start: Int, now: Int) {
   spec first = audio.target(start - 1)
