@@ -10,12 +10,16 @@ pub module
 
 must not panic
 
+part proofs/delivery
+
 import ./delay { Delay }
 import ./episode { Episode }
-import ./gain { Cut, Level }
+import ./gain { Cut, Level, unity }
 import ./meter { Reading, TruePeakMeter }
 import ./peak_limiter { Ceiling, LookAhead, Release }
+import ./queue { Place }
 import ./targets { Targets }
+import ./true_peak
 
 pub type DeliveryCeiling = Ceiling where it >= 1000
 pub type DeliveryLookAhead = LookAhead where it >= 48
@@ -37,6 +41,7 @@ pub type DeliveryLimiter {
   stages: Stages,
   pub readonly heard: ProofOnly<List<i32>> = proof_only([]),  // Every sample that has come in.
 }
+  claim @stages.follows(episode_of(@heard, @settings), @heard.size)
 
 internal spec fn episode_of(samples: [i32], settings: DeliverySettings) -> Episode {
   Episode {
@@ -65,6 +70,7 @@ pub fn DeliveryLimiter.new(settings: DeliverySettings) -> DeliveryLimiter {
     }),
   }
 
+  proof stages.follows_silence(episode_of([], settings))
   DeliveryLimiter { settings, stages }
 }
 
@@ -87,13 +93,24 @@ pub fn DeliveryLimiter.delay(self) -> Size {
 // there.
 pub fn DeliveryLimiter.process(edit self, edit block: [i32]) {
   claim @heard == old @heard + old block and @settings == old @settings
+  claim is_output(block, episode_of(@heard, @settings), old @heard.size)
   claim never panics
   claim terminates
   claim never allocates
   claim never frees
 
   audio: ProofOnly<Episode> = proof_only(episode_of(@heard + block, @settings))
-  for at in 0..block.size { block[at] = @stages.step(block[at], audio) }
+  proof @stages.follows_longer(episode_of(@heard, @settings), audio)
+  for at in 0..block.size {
+    invariant @stages.follows(audio, @heard.size + at)
+    invariant every k in 0..block.size {
+      block[k]
+        == if k < at { audio.output(@heard.size + k) } else { audio.samples[@heard.size + k] }
+    }
+
+    block[at] = @stages.step(block[at], audio, proof_only(Place { at: @heard.size + at }))
+  }
+
   @heard = proof_only(audio.samples)
 }
 
@@ -101,6 +118,7 @@ pub fn DeliveryLimiter.process(edit self, edit block: [i32]) {
 // a recording, drain `delay() * channels` samples to get the rest of it.
 pub fn DeliveryLimiter.drain(edit self, edit block: [i32]) {
   claim @heard == old @heard + List.filled(block.size, i32(0)) and @settings == old @settings
+  claim is_output(block, episode_of(@heard, @settings), old @heard.size)
   claim never panics
   claim terminates
   claim never allocates
@@ -121,8 +139,55 @@ type Stages {
   cut: Cut = 0,          // That target.
 } where channel < tracks.size
 
+// Whether this is where the model says it should be, having taken `count` of a channel's samples.
+spec fn Track.follows(self, audio: Episode, channel: Int, count: Int) -> Bool {
+  opaque
+
+  @meter.pushed.is_prefix_of(audio.input(channel))
+    and @meter.pushed.size == count
+    and @delay.follows(audio.track(channel))
+    and @delay.now.at == count
+}
+
+// The same for every stage, having taken `audio` up to `now`.
+spec fn Stages.follows(self, audio: Episode, now: Int) -> Bool {
+  frame = now / audio.channels
+  has_levels = if @channel == 0 {
+    @targets.now.at == frame and @loudest == audio.loudest(frame - 1, audio.channels)
+  } else {
+    @targets.now.at == frame + 1
+      and @loudest == audio.loudest(frame, @channel)
+      and unity - Int(@cut) == audio.track(0).target(frame)
+  }
+
+  @tracks.size == audio.channels
+    and @channel == now % audio.channels
+    and @targets.follows(audio.track(0))
+    and has_levels
+    and every channel, track in @tracks {
+      track.follows(audio, channel, if channel < @channel { frame + 1 } else { frame })
+    }
+}
+
+spec fn is_output(block: [i32], audio: Episode, start: Int) -> Bool {
+  every k in 0..block.size { block[k] == audio.output(start + k) }
+}
+
 // Takes a sample, and returns the one that leaves.
-inline fn Stages.step(edit self, sample: i32, audio: ProofOnly<Episode>) -> i32 {
+inline fn Stages.step(
+  edit self,
+  sample: i32,
+  audio: ProofOnly<Episode>,
+  now: ProofOnly<Place>,
+) -> i32 {
+  proved require @follows(audio, now.at),
+    0 <= now.at < audio.samples.size,
+    sample == audio.samples[now.at]
+  claim @follows(audio, now.at + 1) and result == audio.output(now.at)
+  claim never panics
+
+  proof episode.position(audio, now.at)
+  proof @tracks[@channel].is_ready(audio, now.at)
   if @channel == 0 {
     @cut = @targets.step(@loudest, proof_only(audio.track(0)))
     @loudest = 0

@@ -114,8 +114,12 @@ pub spec fn Recording.is_quiet(self, from: Int, to: Int) -> Bool {
 
 // Whether `longer` is this recording, carried on.
 pub spec fn Recording.leads_to(self, longer: Recording) -> Bool {
-  @samples.is_prefix_of(longer.samples)
-    and @levels.is_prefix_of(longer.levels)
+  @samples.is_prefix_of(longer.samples) and @levels_lead_to(longer)
+}
+
+// The same for all but the samples, which the gain doesn't depend on.
+pub spec fn Recording.levels_lead_to(self, longer: Recording) -> Bool {
+  @levels.is_prefix_of(longer.levels)
     and @ceiling == longer.ceiling
     and @window == longer.window
     and @length == longer.length

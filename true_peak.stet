@@ -54,8 +54,28 @@ pub spec fn reading(samples: [i32], at: Int) -> Int {
 
 // One channel of some interleaved audio, which may end in the middle of a frame.
 pub spec fn channel(samples: [i32], channels: Int, index: Int) -> [i32] {
+  opaque
+
+  require channels >= 1
+  claim result.size == share(samples.size, channels, index)
+  claim every frame in 0..result.size { result[frame] == sample(samples, frame * channels + index) }
+
+  frames = range_list(0, share(samples.size, channels, index))
+  frames.map(frame => i32(sample(samples, frame * channels + index)))
+}
+
+// How many of the first `count` interleaved samples belong to a channel.
+pub spec fn share(count: Int, channels: Int, index: Int) -> Int {
   require channels >= 1
 
-  size = samples.size / channels + if index < samples.size % channels { 1 } else { 0 }
-  range_list(0, size).map(frame => i32(sample(samples, frame * channels + index)))
+  count / channels + if index < count % channels { 1 } else { 0 }
+}
+
+// A reading doesn't depend on what comes later.
+pub proof fn ignores_the_future(samples: [i32], longer: [i32], at: Int) {
+  require samples.is_prefix_of(longer), at < samples.size
+  claim reading(longer, at) == reading(samples, at)
+
+  prove every k in at - 11..at + 1 { sample(longer, k) == sample(samples, k) }
+  prove every row in 0..4 { sum(longer, at, row) == sum(samples, at, row) }
 }

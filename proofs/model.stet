@@ -116,7 +116,7 @@ proof fn cut_after_releases(audio: Recording, start: Int, releases: Int) {
 }
 
 proof fn same_allowed(audio: Recording, longer: Recording, from: Int, to: Int) {
-  require audio.leads_to(longer), to <= audio.samples.size
+  require audio.levels_lead_to(longer), to <= audio.samples.size
   claim longer.allowed_by_all(from, to) == audio.allowed_by_all(from, to)
   decreases to - from
 
@@ -124,7 +124,7 @@ proof fn same_allowed(audio: Recording, longer: Recording, from: Int, to: Int) {
 }
 
 pub proof fn same_target(audio: Recording, longer: Recording, at: Int) {
-  require audio.leads_to(longer), at < audio.samples.size
+  require audio.levels_lead_to(longer), at < audio.samples.size
   claim longer.target(at) == audio.target(at)
   decreases at + 1
 
@@ -133,7 +133,7 @@ pub proof fn same_target(audio: Recording, longer: Recording, at: Int) {
 }
 
 pub proof fn same_total(audio: Recording, longer: Recording, from: Int, to: Int) {
-  require audio.leads_to(longer), to <= audio.samples.size
+  require audio.levels_lead_to(longer), to <= audio.samples.size
   claim longer.total(from, to) == audio.total(from, to)
   decreases to - from
 
