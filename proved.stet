@@ -1,7 +1,10 @@
 // Rules that take several calls to state. Nothing runs these functions: they're here to be proved.
 
+import ./delivery { DeliveryLimiter, DeliverySettings, episode_of }
+import ./episode
 import ./model
 import ./peak_limiter { Limiter, Settings, recording }
+import ./true_peak
 
 // However a limiter has been used so far, it gives the same audio for one long block as for blocks
 // of any sizes.
@@ -85,4 +88,49 @@ spec fn is_far_from_peaks(input: [i32], at: Int, settings: Settings) -> Bool {
         or at >= peak_at + settings.look_ahead + 22 * settings.release
     }
   }
+}
+
+// What comes of processing an episode and then draining it.
+pub fn delivered(input: [i32], settings: DeliverySettings) -> List<i32> {
+  spec audio = episode_of(input, settings)
+  spec channels = settings.channels
+  spec delay = settings.look_ahead + 12
+  spec frames = input.size / channels + delay + 12  // This includes the silence that's metered.
+  claim result.size == delay * channels + input.size
+
+  // Nothing reads over the ceiling.
+  claim every channel in 0..channels {
+    every frame in 0..frames {
+      true_peak.reading(true_peak.channel(result, channels, channel), frame) <= settings.ceiling
+    }
+  } by {
+    episode.stays_under_ceiling(audio, result, channel, frame)
+  }
+
+  // All of a frame's samples get the same gain.
+  claim every channel in 0..channels {
+    every frame in 0..frames {
+      true_peak.sample(true_peak.channel(result, channels, channel), frame) == model.scaled(
+        true_peak.sample(audio.input(channel), frame - delay),
+        audio.drained().gain(frame),
+      )
+    }
+  } by {
+    episode.turns_down_together(audio, result, channel, frame)
+  }
+
+  var limiter = DeliveryLimiter(settings), output = copy input
+  var tail = List.filled(limiter.delay() * settings.channels, i32(0))
+  limiter.process(edit output)
+  limiter.drain(edit tail)
+
+  spec (heard, all) = (episode_of(limiter.heard, settings), audio.drained())
+  prove heard.leads_to(all)
+  output.extend(tail)
+  prove every at in 0..output.size { output[at] == all.output(at) } by {
+    episode.ignores_the_future(if at < input.size { audio } else { heard }, all, at)
+  }
+
+  prove audio.delivers(output)
+  output
 }

@@ -1,6 +1,10 @@
 // What the meter should read, as README.md describes it. This is only for proofs, and shares no
 // code with the real one.
 
+part proofs/true_peak
+
+import ./model { full }
+
 // There's silence before the start, and after the end.
 pub spec fn sample(samples: [i32], at: Int) -> Int {
   if 0 <= at < samples.size { samples[at] } else { 0 }
@@ -76,6 +80,5 @@ pub proof fn ignores_the_future(samples: [i32], longer: [i32], at: Int) {
   require samples.is_prefix_of(longer), at < samples.size
   claim reading(longer, at) == reading(samples, at)
 
-  prove every k in at - 11..at + 1 { sample(longer, k) == sample(samples, k) }
-  prove every row in 0..4 { sum(longer, at, row) == sum(samples, at, row) }
+  same_reading(samples, longer, at)
 }

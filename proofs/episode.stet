@@ -80,3 +80,77 @@ pub proof fn track_leads_to(audio: Episode, longer: Episode, channel: Int) {
     same_loudest(audio, longer, frame - 1, audio.channels)
   }
 }
+
+proof fn drained_sample(audio: Episode, channel: Int, frame: Int) {
+  require 0 <= channel < audio.channels
+  claim true_peak.sample(audio.drained().input(channel), frame)
+    == true_peak.sample(audio.input(channel), frame)
+
+  true_peak.channel_at(audio.samples, audio.channels, channel, frame)
+  true_peak.channel_at(audio.drained().samples, audio.channels, channel, frame)
+}
+
+proof fn drained_reading(audio: Episode, channel: Int, frame: Int) {
+  require 0 <= channel < audio.channels
+  claim audio.drained().reading(channel, frame) == audio.reading(channel, frame)
+
+  (input, padded) = (audio.input(channel), audio.drained().input(channel))
+  prove every at in frame - 11..frame + 1 {
+    true_peak.sample(padded, at) == true_peak.sample(input, at)
+  } by {
+    drained_sample(audio, channel, at)
+  }
+
+  true_peak.same_reading(input, padded, frame)
+}
+
+proof fn allows_reading(audio: Episode, channel: Int, frame: Int, gain: Int) {
+  spec all = audio.drained()
+
+  require 0 <= channel < audio.channels, frame < all.whole_frames()
+  require 0 <= gain <= all.track(0).allowed_by(frame + 1)
+
+  claim gain * audio.reading(channel, frame) <= (audio.mark() + 8) * full
+
+  track_at(all, 0, frame + 1)
+  drained_reading(audio, channel, frame)
+  allows_quieter(
+    audio.reading(channel, frame),
+    all.loudest(frame, audio.channels),
+    audio.mark() + 8,
+    gain,
+  )
+}
+
+proof fn allows_quieter(quieter: Int, level: Int, aim: Int, gain: Int) {
+  require aim >= 1, 0 <= quieter <= level, 0 <= gain <= model.allowed(level, aim)
+  claim gain * quieter <= aim * full
+}
+
+proof fn step_is_small(level: Int, high: Int, aim: Int, length: Int) {
+  require length >= 1, high >= 0, aim >= 0, 0 <= level <= full, high * level <= aim * full
+  claim high.ceil_div(length) * level <= (aim / length + 2) * full
+
+  mul_monotonic((high / length) * length, high, level)
+  prove (high / length) * level * length <= (aim / length + 1) * full * length
+  prove (high / length) * level <= (aim / length + 1) * full
+}
+
+proof fn sample_drifts(sample: Int, gain: Int, middle: Int, steps: Int, step: Int, drift: Int) {
+  require steps >= 0, (gain - middle).abs() <= steps * step, step * sample.abs() <= drift * full
+  claim (model.scaled(sample, gain) * full - middle * sample).abs()
+    <= steps * drift * full + full / 2
+
+  mul_monotonic((gain - middle).abs(), steps * step, sample.abs())
+  mul_monotonic(step * sample.abs(), drift * full, steps)
+}
+
+proof fn sample_is_within(sample: Int, gain: Int, high: Int, aim: Int) {
+  require 0 <= gain <= high, high * sample.abs() <= aim * full
+  claim model.scaled(sample, gain).abs() <= aim
+}
+
+proof fn margin_is_enough(audio: Episode) {
+  spec aim = audio.mark() + 8
+  claim aim + 3 * (aim / (audio.look_ahead + 1)) + 8 <= audio.ceiling
+}

@@ -139,3 +139,31 @@ pub proof fn same_total(audio: Recording, longer: Recording, from: Int, to: Int)
 
   if from < to { same_total(audio, longer, from, to - 1) }
 }
+
+// While the targets are at most `high`, so is the gain, and it moves in steps as much smaller.
+pub proof fn gain_drifts(audio: Recording, from: Int, to: Int, high: Int) {
+  require from <= to, every at in from + 1 - audio.length..to + 1 { audio.target(at) <= high }
+  claim audio.gain(from) <= high and audio.gain(to) <= high
+  claim (audio.gain(to) - audio.gain(from)).abs() <= (to - from) * high.ceil_div(audio.length)
+  decreases to - from
+
+  gain_is_between(audio, to, 0, high)
+  if from < to {
+    gain_drifts(audio, from, to - 1, high)
+    gain_steps(audio, to, high)
+  }
+}
+
+proof fn gain_steps(audio: Recording, at: Int, high: Int) {
+  require audio.target(at) <= high, audio.target(at - audio.length) <= high
+  claim (audio.gain(at) - audio.gain(at - 1)).abs() <= high.ceil_div(audio.length)
+
+  total_slides(audio, at - audio.length, at)
+}
+
+pub proof fn gain_is_between(audio: Recording, at: Int, low: Int, high: Int) {
+  require every earlier in at + 1 - audio.length..at + 1 { low <= audio.target(earlier) <= high }
+  claim low <= audio.gain(at) <= high
+
+  total_is_between(audio, at + 1 - audio.length, at + 1, low, high)
+}
