@@ -93,6 +93,24 @@ pub spec fn Episode.delivers(self, output: [i32]) -> Bool {
     and every at in 0..output.size { output[at] == @drained().output(at) }
 }
 
+// Whether no channel reads over `level`, in the frames from `from` up to `to`.
+pub spec fn Episode.is_within(self, level: Int, from: Int, to: Int) -> Bool {
+  every channel in 0..@channels {
+    every frame in from..to { @reading(channel, frame) <= level }
+  }
+}
+
+// Whether this reading is the episode's true peak, and passes the mark.
+pub spec fn Episode.peaks_at(self, channel: Int, frame: Int) -> Bool {
+  @reading(channel, frame) > @mark()
+    and @is_within(@reading(channel, frame), 0, @whole_frames() + 12)
+}
+
+pub spec fn Episode.is_far_from_peaks(self, frame: Int) -> Bool {
+  reach = @look_ahead + 32
+  @is_within(@mark(), frame - reach - 22 * @release, frame + reach + 1)
+}
+
 // Whether `longer` is this episode, carried on.
 pub spec fn Episode.leads_to(self, longer: Episode) -> Bool {
   @samples.is_prefix_of(longer.samples)
@@ -187,4 +205,73 @@ pub proof fn stays_under_ceiling(audio: Episode, output: [i32], channel: Int, fr
   mul_monotonic(middle, high, audio.reading(channel, frame - audio.delay()))
   true_peak.reading_is_scaled(input, limited, audio.delay(), frame, middle, drift)
   margin_is_enough(audio)
+}
+
+// A true peak that passes the mark isn't turned down below it.
+pub proof fn reaches_the_mark(audio: Episode, output: [i32], channel: Int, frame: Int) {
+  spec limited = true_peak.channel(output, audio.channels, channel)
+  spec end = frame + audio.delay()
+
+  require audio.delivers(output),
+    0 <= channel < audio.channels,
+    0 <= frame < audio.whole_frames() + 12
+  require audio.peaks_at(channel, frame)
+
+  claim true_peak.reading(limited, end) >= audio.mark()
+
+  (track, input, peak) =
+    (audio.drained().track(0), audio.input(channel), audio.reading(channel, frame))
+  lowest = model.allowed(peak, track.ceiling)
+
+  // No target is ever lower than the true peak's, so the gain is steady at its twelve samples.
+  prove every at in -track.window..end + 1 { lowest <= track.allowed_by(at) } by {
+    prove every other in 0..audio.channels { audio.reading(other, at - 1) <= peak } by {
+      true_peak.silence_reads_zero(audio.input(other), at - 1)
+    }
+
+    level_is_loudest(audio, at - 1)
+    model.louder_allows_less(track.level(at), peak, track.ceiling)
+  }
+
+  level_is_loudest(audio, frame)
+  prove track.level(frame + 1) == peak
+  prove every at in frame + 1..end + 1 { track.target(at) == lowest } by {
+    model.target_is_at_least(track, at, lowest)
+    model.target_is_allowed(track, frame + 1, at)
+  }
+
+  prove every at in end - 11..end + 1 {
+    (
+      true_peak.sample(limited, at) * full - lowest * true_peak.sample(input, at - audio.delay())
+    ).abs() <= full / 2
+  } by {
+    turns_down_together(audio, output, channel, at)
+    model.gain_is_between(track, at, lowest, lowest)
+    sample_drifts(true_peak.sample(input, at - audio.delay()), lowest, lowest, 0, 0, 0)
+  }
+
+  if peak <= track.ceiling {
+    true_peak.same_reading(input, limited, audio.delay(), end)
+  } else {
+    true_peak.reading_is_scaled(input, limited, audio.delay(), end, lowest, 0)
+    allowed_is_close(peak, track.ceiling)
+  }
+}
+
+// A frame that's far from any reading over the mark has full gain.
+pub proof fn recovers(audio: Episode, frame: Int) {
+  spec end = frame + audio.delay()
+
+  require frame <= audio.whole_frames(), audio.is_far_from_peaks(frame)
+
+  claim audio.drained().gain(end) == full
+
+  track = audio.drained().track(0)
+  prove every at in end + 2 - track.window - audio.look_ahead - 22 * audio.release..end + 1 {
+    track.level(at) <= track.ceiling
+  } by {
+    level_is_loudest(audio, at - 1)
+  }
+
+  model.recovers(track, end)
 }

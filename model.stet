@@ -165,7 +165,7 @@ pub proof fn recovers(audio: Recording, at: Int) {
 
   require audio.is_quiet(at + 2 - audio.window - look_ahead - 22 * audio.release, at + 1)
 
-  claim audio.output(at) == audio.delayed(at)
+  claim audio.output(at) == audio.delayed(at) and audio.gain(at) == full
 
   prove every earlier in at - look_ahead..at + 1 { audio.target(earlier) == full } by {
     cut_after_releases(audio, earlier - 22 * audio.release, 22)

@@ -107,16 +107,44 @@ pub fn delivered(input: [i32], settings: DeliverySettings) -> List<i32> {
     episode.stays_under_ceiling(audio, result, channel, frame)
   }
 
-  // All of a frame's samples get the same gain.
+  // All of a frame's samples get the same gain, which never turns them up and never jumps.
   claim every channel in 0..channels {
     every frame in 0..frames {
-      true_peak.sample(true_peak.channel(result, channels, channel), frame) == model.scaled(
-        true_peak.sample(audio.input(channel), frame - delay),
-        audio.drained().gain(frame),
-      )
+      (gain, before) = (audio.drained().gain(frame), audio.drained().gain(frame - 1))
+      true_peak.sample(true_peak.channel(result, channels, channel), frame)
+          == model.scaled(true_peak.sample(audio.input(channel), frame - delay), gain)
+        and 0 < gain <= model.full
+        and (gain - before).abs() <= model.full.ceil_div(settings.look_ahead + 1)
     }
   } by {
     episode.turns_down_together(audio, result, channel, frame)
+    model.never_jumps(audio.drained().track(0), frame)
+  }
+
+  // A frame that's far from any peak comes out untouched.
+  claim every channel in 0..channels {
+    every frame in 0..=input.size / channels {
+      if audio.is_far_from_peaks(frame) {
+        true_peak.sample(true_peak.channel(result, channels, channel), frame + delay)
+          == true_peak.sample(audio.input(channel), frame)
+      }
+    }
+  } by {
+    episode.turns_down_together(audio, result, channel, frame + delay)
+    model.scaling_turns_down(true_peak.sample(audio.input(channel), frame), model.full)
+    if audio.is_far_from_peaks(frame) { episode.recovers(audio, frame) }
+  }
+
+  // A true peak that passes the mark still reaches it.
+  claim every channel in 0..channels {
+    every frame in 0..frames - delay {
+      if audio.peaks_at(channel, frame) {
+        true_peak.reading(true_peak.channel(result, channels, channel), frame + delay)
+          >= audio.mark()
+      }
+    }
+  } by {
+    if audio.peaks_at(channel, frame) { episode.reaches_the_mark(audio, result, channel, frame) }
   }
 
   var limiter = DeliveryLimiter(settings), output = copy input
@@ -133,4 +161,40 @@ pub fn delivered(input: [i32], settings: DeliverySettings) -> List<i32> {
 
   prove audio.delivers(output)
   output
+}
+
+// Blocks make no difference to a delivery limiter either, wherever in a frame they end.
+pub fn blocks_deliver_the_same(limiter: DeliveryLimiter, audio: [i32], sizes: [Size]) -> Bool {
+  claim result
+
+  var at_once = copy limiter, whole = copy audio
+  at_once.process(edit whole)
+
+  spec all = episode_of(limiter.heard + audio, limiter.settings)
+  var in_blocks = copy limiter, cut_up = copy audio, at: Size = 0
+  for size in sizes {
+    invariant at <= audio.size
+      and cut_up.size == audio.size
+      and in_blocks.settings == limiter.settings
+    invariant in_blocks.heard == limiter.heard + audio[..at]
+    invariant every k in 0..audio.size {
+      cut_up[k] == if k < at { whole[k] } else { audio[k] }
+    }
+
+    end = min(at + size, audio.size)
+    prove cut_up[at..end] == audio[at..end]
+    in_blocks.process(edit cut_up[at..end])
+    prove in_blocks.heard == limiter.heard + audio[..end]
+    prove every k in at..end { cut_up[k] == whole[k] } by {
+      episode.ignores_the_future(
+        episode_of(in_blocks.heard, limiter.settings),
+        all,
+        limiter.heard.size + k,
+      )
+    }
+
+    at = end
+  }
+
+  cut_up[..at] == whole[..at]
 }

@@ -80,5 +80,5 @@ pub proof fn ignores_the_future(samples: [i32], longer: [i32], at: Int) {
   require samples.is_prefix_of(longer), at < samples.size
   claim reading(longer, at) == reading(samples, at)
 
-  same_reading(samples, longer, at)
+  same_reading(samples, longer, 0, at)
 }

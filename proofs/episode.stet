@@ -101,7 +101,28 @@ proof fn drained_reading(audio: Episode, channel: Int, frame: Int) {
     drained_sample(audio, channel, at)
   }
 
-  true_peak.same_reading(input, padded, frame)
+  true_peak.same_reading(input, padded, 0, frame)
+}
+
+proof fn level_is_loudest(audio: Episode, frame: Int) {
+  spec level = audio.drained().track(0).level(frame + 1)
+
+  require frame < audio.drained().whole_frames()
+
+  claim every channel in 0..audio.channels { audio.reading(channel, frame) <= level }
+  claim level == 0 or any channel in 0..audio.channels { level == audio.reading(channel, frame) }
+
+  track_at(audio.drained(), 0, frame + 1)
+  prove every channel in 0..audio.channels {
+    audio.drained().reading(channel, frame) == audio.reading(channel, frame)
+  } by {
+    drained_reading(audio, channel, frame)
+  }
+}
+
+proof fn allowed_is_close(level: Int, aim: Int) {
+  require 1 <= aim < level < 1 << 33
+  claim model.allowed(level, aim) * level >= (aim - 4) * full
 }
 
 proof fn allows_reading(audio: Episode, channel: Int, frame: Int, gain: Int) {

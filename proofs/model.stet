@@ -167,3 +167,16 @@ pub proof fn gain_is_between(audio: Recording, at: Int, low: Int, high: Int) {
 
   total_is_between(audio, at + 1 - audio.length, at + 1, low, high)
 }
+
+pub proof fn louder_allows_less(quieter: Int, louder: Int, ceiling: Int) {
+  require quieter <= louder, ceiling >= 1
+  claim allowed(louder, ceiling) <= allowed(quieter, ceiling)
+}
+
+pub proof fn target_is_at_least(audio: Recording, at: Int, low: Int) {
+  require low <= full, every earlier in -audio.window..at + 1 { low <= audio.allowed_by(earlier) }
+  claim audio.target(at) >= low
+  decreases at + 1
+
+  if at >= 0 { target_is_at_least(audio, at - 1, low) }
+}

@@ -25,11 +25,6 @@ spec fn allowed_by_front(peaks: [Entry], ceiling: Int) -> Int {
   if peaks.size == 0 { unity } else { allowed(peaks[0].value, ceiling) }
 }
 
-proof fn louder_allows_less(quieter: Int, louder: Int, ceiling: Int) {
-  require quieter <= louder, ceiling >= 1
-  claim allowed(louder, ceiling) <= allowed(quieter, ceiling)
-}
-
 proof fn safe_gain_is_allowed(loudness: Int, ceiling: Int, safe: Int) {
   require ceiling >= 1, safe <= unity, loudness * safe <= ceiling * unity
   claim safe <= allowed(loudness, ceiling)
@@ -90,7 +85,7 @@ proof fn drop_allows_a_rise(
   claim min(unity, allowed(before, ceiling) + rise) <= allowed(after, ceiling)
 
   held = allowed(before, ceiling)
-  louder_allows_less(before, loudest, ceiling)
+  model.louder_allows_less(before, loudest, ceiling)
   prove before * held <= ceiling * unity by { unfold allowed(before, ceiling) }
 }
 
@@ -150,7 +145,7 @@ proof fn front_sets_target(audio: Recording, peaks: [Entry], now: Int) {
 
   prove every at in from..now + 1 { lowest <= audio.allowed_by(at) } by {
     if covers(peaks, at, audio.level(at)) {
-      louder_allows_less(audio.level(at), peaks[0].value, audio.ceiling)
+      model.louder_allows_less(audio.level(at), peaks[0].value, audio.ceiling)
     }
   }
 }

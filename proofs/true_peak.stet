@@ -1,10 +1,14 @@
 part of true_peak
 
-pub proof fn same_reading(samples: [i32], others: [i32], at: Int) {
-  require every k in at - 11..at + 1 { sample(others, k) == sample(samples, k) }
-  claim reading(others, at) == reading(samples, at)
+pub proof fn same_reading(samples: [i32], others: [i32], delay: Int, at: Int) {
+  require every k in at - 11..at + 1 { sample(others, k) == sample(samples, k - delay) }
+  claim reading(others, at) == reading(samples, at - delay)
 
-  prove every row in 0..4 { sum(others, at, row) == sum(samples, at, row) }
+  prove every row in 0..4 { sum(others, at, row) == sum(samples, at - delay, row) }
+}
+
+pub proof fn silence_reads_zero(samples: [i32], at: Int) {
+  claim if at < 0 or at >= samples.size + 11 { reading(samples, at) == 0 }
 }
 
 pub proof fn channel_at(samples: [i32], channels: Int, index: Int, frame: Int) {
