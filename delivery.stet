@@ -102,12 +102,6 @@ pub fn DeliveryLimiter.process(edit self, edit block: [i32]) {
   audio: ProofOnly<Episode> = proof_only(episode_of(@heard + block, @settings))
   proof @stages.follows_longer(episode_of(@heard, @settings), audio)
   for at in 0..block.size {
-    invariant @stages.follows(audio, @heard.size + at)
-    invariant every k in 0..block.size {
-      block[k]
-        == if k < at { audio.output(@heard.size + k) } else { audio.samples[@heard.size + k] }
-    }
-
     block[at] = @stages.step(block[at], audio, proof_only(Place { at: @heard.size + at }))
   }
 

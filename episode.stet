@@ -141,18 +141,13 @@ pub proof fn turns_down_together(audio: Episode, output: [i32], channel: Int, fr
     == model.scaled(delayed, all.gain(frame))
 
   at = frame * audio.channels + channel
-  unfold audio.delivers(output)
   true_peak.channel_at(output, audio.channels, channel, frame)
   if 0 <= at < output.size {
     prove at / audio.channels == frame and at % audio.channels == channel
     unfold all.output(at)
     track_at(all, channel, frame - audio.look_ahead)
-    tracks_are_linked(all, channel, frame)
+    tracks_are_linked(all, channel, frame)  // Every track has the first one's gain.
     drained_sample(audio, channel, frame - audio.delay())
-  } else {
-    true_peak.channel_at(audio.samples, audio.channels, channel, frame - audio.delay())
-    prove delayed == 0
-    model.scaling_turns_down(0, all.gain(frame))
   }
 }
 
@@ -170,7 +165,9 @@ pub proof fn stays_under_ceiling(audio: Episode, output: [i32], channel: Int, fr
   // These twelve frames' readings were all in the window, for every target in any of their gains.
   first = frame - 11 - audio.look_ahead
   high = track.allowed_by_all(first - 11, first + 1)
-  prove every at in first..frame + 1 { track.target(at) <= high } by { unfold track.target(at) }
+
+  // So none of those targets is above `high`, which is low enough for each reading.
+  prove every at in first..frame + 1 { track.target(at) <= high }
   prove every at in frame - 11..frame + 1 {
     high * audio.reading(channel, at - audio.delay()) <= aim * full
   } by {
@@ -202,7 +199,6 @@ pub proof fn stays_under_ceiling(audio: Episode, output: [i32], channel: Int, fr
   }
 
   model.gain_is_between(track, frame - 5, 0, high)
-  mul_monotonic(middle, high, audio.reading(channel, frame - audio.delay()))
   true_peak.reading_is_scaled(input, limited, audio.delay(), frame, middle, drift)
   margin_is_enough(audio)
 }
@@ -234,10 +230,8 @@ pub proof fn reaches_the_mark(audio: Episode, output: [i32], channel: Int, frame
   }
 
   level_is_loudest(audio, frame)
-  prove track.level(frame + 1) == peak
   prove every at in frame + 1..end + 1 { track.target(at) == lowest } by {
     model.target_is_at_least(track, at, lowest)
-    model.target_is_allowed(track, frame + 1, at)
   }
 
   prove every at in end - 11..end + 1 {
@@ -247,14 +241,13 @@ pub proof fn reaches_the_mark(audio: Episode, output: [i32], channel: Int, frame
   } by {
     turns_down_together(audio, output, channel, at)
     model.gain_is_between(track, at, lowest, lowest)
-    sample_drifts(true_peak.sample(input, at - audio.delay()), lowest, lowest, 0, 0, 0)
   }
 
+  // So the peak is either untouched, or only rounding keeps it from the level that's aimed for.
   if peak <= track.ceiling {
     true_peak.same_reading(input, limited, audio.delay(), end)
   } else {
     true_peak.reading_is_scaled(input, limited, audio.delay(), end, lowest, 0)
-    allowed_is_close(peak, track.ceiling)
   }
 }
 

@@ -114,12 +114,8 @@ pub spec fn Recording.is_quiet(self, from: Int, to: Int) -> Bool {
 
 // Whether `longer` is this recording, carried on.
 pub spec fn Recording.leads_to(self, longer: Recording) -> Bool {
-  @samples.is_prefix_of(longer.samples) and @levels_lead_to(longer)
-}
-
-// The same for all but the samples, which the gain doesn't depend on.
-pub spec fn Recording.levels_lead_to(self, longer: Recording) -> Bool {
-  @levels.is_prefix_of(longer.levels)
+  @samples.is_prefix_of(longer.samples)
+    and @levels.is_prefix_of(longer.levels)
     and @ceiling == longer.ceiling
     and @window == longer.window
     and @length == longer.length
@@ -134,9 +130,7 @@ pub proof fn stays_under_ceiling(audio: Recording, at: Int) {
   from = at + 1 - audio.length
 
   // The delayed sample was in the window for each target in the mean, so all are low enough for it.
-  prove every later in from..at + 1 { audio.target(later) <= audio.allowed_by(from) } by {
-    target_is_allowed(audio, from, later)
-  }
+  prove every later in from..at + 1 { audio.target(later) <= audio.allowed_by(from) }
 
   // So their mean is too.
   total_is_between(audio, from, at + 1, 0, audio.allowed_by(from))

@@ -130,7 +130,6 @@ pub fn delivered(input: [i32], settings: DeliverySettings) -> List<i32> {
       }
     }
   } by {
-    episode.turns_down_together(audio, result, channel, frame + delay)
     model.scaling_turns_down(true_peak.sample(audio.input(channel), frame), model.full)
     if audio.is_far_from_peaks(frame) { episode.recovers(audio, frame) }
   }
@@ -159,7 +158,6 @@ pub fn delivered(input: [i32], settings: DeliverySettings) -> List<i32> {
     episode.ignores_the_future(if at < input.size { audio } else { heard }, all, at)
   }
 
-  prove audio.delivers(output)
   output
 }
 

@@ -23,7 +23,6 @@ proof fn Stages.follows_longer(self, audio: Episode, longer: Episode) {
   episode.track_leads_to(audio, longer, 0)
   @targets.follows_longer(audio.track(0), longer.track(0))
   episode.same_loudest(audio, longer, frame - 1, audio.channels)
-  episode.same_loudest(audio, longer, frame, @channel)
   prove every channel in 0..@tracks.size {
     @tracks[channel].follows(longer, channel, if channel < @channel { frame + 1 } else { frame })
   } by {
@@ -40,7 +39,6 @@ proof fn Track.follows_longer(self, audio: Episode, longer: Episode, channel: In
   require @follows(audio, channel, count), audio.leads_to(longer), 0 <= channel < audio.channels
   claim @follows(longer, channel, count)
 
-  unfold @follows(audio, channel, count)
   episode.input_leads_to(audio, longer, channel)
   episode.track_leads_to(audio, longer, channel)
   @delay.follows_longer(audio.track(channel), longer.track(channel))
@@ -59,10 +57,6 @@ proof fn Track.is_ready(self, audio: Episode, now: Int) {
   claim pushed.is_prefix_of(audio.input(channel))
   claim true_peak.reading(pushed, frame) == audio.reading(channel, frame)
 
-  unfold @follows(audio, channel, frame)
-  episode.position(audio, now)
-  episode.track_at(audio, 0, frame)
   episode.track_at(audio, channel, frame)
-  episode.tracks_are_linked(audio, channel, frame)
   true_peak.ignores_the_future(pushed, audio.input(channel), frame)
 }

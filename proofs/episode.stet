@@ -16,39 +16,22 @@ pub proof fn track_at(audio: Episode, channel: Int, frame: Int) {
   require frame <= audio.whole_frames()
   claim audio.track(channel).sample(frame) == true_peak.sample(audio.input(channel), frame - 12)
   claim audio.track(channel).level(frame) == audio.loudest(frame - 1, audio.channels)
-
-  unfold audio.track(channel)
-  if frame < 0 { starts_silent(audio, frame - 1) }
 }
 
 pub proof fn starts_silent(audio: Episode, frame: Int) {
   require frame < 0
   claim audio.loudest(frame, audio.channels) == 0
-
-  prove every channel in 0..audio.channels { audio.reading(channel, frame) == 0 }
 }
 
 pub proof fn tracks_are_linked(audio: Episode, channel: Int, frame: Int) {
   require frame <= audio.whole_frames()
   claim audio.track(channel).target(frame) == audio.track(0).target(frame)
   claim audio.track(channel).gain(frame) == audio.track(0).gain(frame)
-
-  prove audio.track(0).levels == audio.track(channel).levels
-
-  model.same_target(audio.track(0), audio.track(channel), frame)
-  model.same_total(audio.track(0), audio.track(channel), frame - audio.look_ahead, frame + 1)
 }
 
 pub proof fn input_leads_to(audio: Episode, longer: Episode, channel: Int) {
   require audio.leads_to(longer), 0 <= channel < audio.channels
   claim audio.input(channel).is_prefix_of(longer.input(channel))
-
-  prove audio.input(channel).size <= longer.input(channel).size
-  prove every frame in 0..audio.input(channel).size {
-    audio.input(channel)[frame] == longer.input(channel)[frame]
-  } by {
-    prove 0 <= frame * audio.channels + channel < audio.samples.size
-  }
 }
 
 pub proof fn same_loudest(audio: Episode, longer: Episode, frame: Int, count: Int) {
@@ -59,7 +42,6 @@ pub proof fn same_loudest(audio: Episode, longer: Episode, frame: Int, count: In
 
   if count > 0 {
     same_loudest(audio, longer, frame, count - 1)
-    input_leads_to(audio, longer, count - 1)
     true_peak.ignores_the_future(audio.input(count - 1), longer.input(count - 1), frame)
   }
 }
@@ -74,7 +56,6 @@ pub proof fn track_leads_to(audio: Episode, longer: Episode, channel: Int) {
   input_leads_to(audio, longer, channel)
   prove audio.whole_frames() <= longer.whole_frames()
   unfold audio.track(channel)
-  unfold longer.track(channel)
   prove every frame in 0..before.samples.size { before.samples[frame] == after.samples[frame] }
   prove every frame in 0..before.levels.size { before.levels[frame] == after.levels[frame] } by {
     same_loudest(audio, longer, frame - 1, audio.channels)
@@ -87,7 +68,6 @@ proof fn drained_sample(audio: Episode, channel: Int, frame: Int) {
     == true_peak.sample(audio.input(channel), frame)
 
   true_peak.channel_at(audio.samples, audio.channels, channel, frame)
-  true_peak.channel_at(audio.drained().samples, audio.channels, channel, frame)
 }
 
 proof fn drained_reading(audio: Episode, channel: Int, frame: Int) {
@@ -95,11 +75,6 @@ proof fn drained_reading(audio: Episode, channel: Int, frame: Int) {
   claim audio.drained().reading(channel, frame) == audio.reading(channel, frame)
 
   (input, padded) = (audio.input(channel), audio.drained().input(channel))
-  prove every at in frame - 11..frame + 1 {
-    true_peak.sample(padded, at) == true_peak.sample(input, at)
-  } by {
-    drained_sample(audio, channel, at)
-  }
 
   true_peak.same_reading(input, padded, 0, frame)
 }
@@ -118,11 +93,6 @@ proof fn level_is_loudest(audio: Episode, frame: Int) {
   } by {
     drained_reading(audio, channel, frame)
   }
-}
-
-proof fn allowed_is_close(level: Int, aim: Int) {
-  require 1 <= aim < level < 1 << 33
-  claim model.allowed(level, aim) * level >= (aim - 4) * full
 }
 
 proof fn allows_reading(audio: Episode, channel: Int, frame: Int, gain: Int) {
@@ -151,10 +121,6 @@ proof fn allows_quieter(quieter: Int, level: Int, aim: Int, gain: Int) {
 proof fn step_is_small(level: Int, high: Int, aim: Int, length: Int) {
   require length >= 1, high >= 0, aim >= 0, 0 <= level <= full, high * level <= aim * full
   claim high.ceil_div(length) * level <= (aim / length + 2) * full
-
-  mul_monotonic((high / length) * length, high, level)
-  prove (high / length) * level * length <= (aim / length + 1) * full * length
-  prove (high / length) * level <= (aim / length + 1) * full
 }
 
 proof fn sample_drifts(sample: Int, gain: Int, middle: Int, steps: Int, step: Int, drift: Int) {
@@ -163,7 +129,6 @@ proof fn sample_drifts(sample: Int, gain: Int, middle: Int, steps: Int, step: In
     <= steps * drift * full + full / 2
 
   mul_monotonic((gain - middle).abs(), steps * step, sample.abs())
-  mul_monotonic(step * sample.abs(), drift * full, steps)
 }
 
 proof fn sample_is_within(sample: Int, gain: Int, high: Int, aim: Int) {

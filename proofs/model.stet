@@ -116,7 +116,7 @@ proof fn cut_after_releases(audio: Recording, start: Int, releases: Int) {
 }
 
 proof fn same_allowed(audio: Recording, longer: Recording, from: Int, to: Int) {
-  require audio.levels_lead_to(longer), to <= audio.samples.size
+  require audio.leads_to(longer), to <= audio.samples.size
   claim longer.allowed_by_all(from, to) == audio.allowed_by_all(from, to)
   decreases to - from
 
@@ -124,7 +124,7 @@ proof fn same_allowed(audio: Recording, longer: Recording, from: Int, to: Int) {
 }
 
 pub proof fn same_target(audio: Recording, longer: Recording, at: Int) {
-  require audio.levels_lead_to(longer), at < audio.samples.size
+  require audio.leads_to(longer), at < audio.samples.size
   claim longer.target(at) == audio.target(at)
   decreases at + 1
 
@@ -133,7 +133,7 @@ pub proof fn same_target(audio: Recording, longer: Recording, at: Int) {
 }
 
 pub proof fn same_total(audio: Recording, longer: Recording, from: Int, to: Int) {
-  require audio.levels_lead_to(longer), to <= audio.samples.size
+  require audio.leads_to(longer), to <= audio.samples.size
   claim longer.total(from, to) == audio.total(from, to)
   decreases to - from
 
@@ -147,7 +147,6 @@ pub proof fn gain_drifts(audio: Recording, from: Int, to: Int, high: Int) {
   claim (audio.gain(to) - audio.gain(from)).abs() <= (to - from) * high.ceil_div(audio.length)
   decreases to - from
 
-  gain_is_between(audio, to, 0, high)
   if from < to {
     gain_drifts(audio, from, to - 1, high)
     gain_steps(audio, to, high)
@@ -164,8 +163,6 @@ proof fn gain_steps(audio: Recording, at: Int, high: Int) {
 pub proof fn gain_is_between(audio: Recording, at: Int, low: Int, high: Int) {
   require every earlier in at + 1 - audio.length..at + 1 { low <= audio.target(earlier) <= high }
   claim low <= audio.gain(at) <= high
-
-  total_is_between(audio, at + 1 - audio.length, at + 1, low, high)
 }
 
 pub proof fn louder_allows_less(quieter: Int, louder: Int, ceiling: Int) {

@@ -84,9 +84,7 @@ proof fn drop_allows_a_rise(
   require drop * allowed(loudest, ceiling) >= loudest * rise
   claim min(unity, allowed(before, ceiling) + rise) <= allowed(after, ceiling)
 
-  held = allowed(before, ceiling)
   model.louder_allows_less(before, loudest, ceiling)
-  prove before * held <= ceiling * unity by { unfold allowed(before, ceiling) }
 }
 
 proof fn falling_is_harmless(audio: Recording, at: Int, loudest: Int, drop: Int) {
@@ -98,9 +96,6 @@ proof fn falling_is_harmless(audio: Recording, at: Int, loudest: Int, drop: Int)
   claim if audio.level(at) <= max(0, audio.level(at - 1) - drop) { is_harmless(audio, at) } by {
     if audio.level(at) > 0 {
       drop_allows_a_rise(audio.level(at - 1), audio.level(at), loudest, drop, audio.ceiling, rise)
-      prove every now in at..at + audio.window {
-        risen(audio.target(now - 1), audio.release) <= audio.allowed_by(at)
-      }
     }
   }
 }
@@ -207,7 +202,6 @@ pub proof fn Targets.follows_longer(self, audio: Recording, longer: Recording) {
   require @follows(audio), audio.leads_to(longer), @now.at <= audio.samples.size
   claim @follows(longer)
 
-  model.same_target(audio, longer, @now.at - 1)
   prove every at in @now.at + 1 - @length..@now.at {
     not is_harmless(audio, at) or is_harmless(longer, at)
   } by {

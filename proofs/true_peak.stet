@@ -15,9 +15,6 @@ pub proof fn channel_at(samples: [i32], channels: Int, index: Int, frame: Int) {
   require 0 <= index < channels
   claim sample(channel(samples, channels, index), frame)
     == sample(samples, frame * channels + index)
-
-  prove (0 <= frame < share(samples.size, channels, index))
-    == (0 <= frame * channels + index < samples.size)
 }
 
 // Whether the twelve samples of `output` that end at `at` are those of `input`, delayed and scaled
@@ -75,18 +72,9 @@ pub proof fn reading_is_scaled(
       < (3 * drift + 3) * full
   } by {
     sum_is_scaled(input, output, delay, at, gain, drift, row)
-    height_is_scaled(sum(input, at - delay, row), sum(output, at, row), gain, 3 * drift + 2)
   }
 
-  unfold reading(input, at - delay)
-  unfold reading(output, at)
   prove every row in 0..4 { gain * height(input, at - delay, row) <= exact }
   prove sample(output, at).abs() * full
     >= gain * sample(input, at - delay).abs() - (5 * drift + 1) * full
-}
-
-proof fn height_is_scaled(before: Int, after: Int, gain: Int, error: Int) {
-  require 0 <= gain <= full, (after * full - gain * before).abs() <= error * 8192 * full
-  claim (after.abs().ceil_div(8192) * full - gain * before.abs().ceil_div(8192)).abs()
-    < (error + 1) * full
 }
