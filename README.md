@@ -1,6 +1,8 @@
 # peak_limiter
-A sliding window's maximum, and a look-ahead limiter for podcasts that's built on it. Both do an
-amortised constant amount of work for each sample, and allocate nothing after setup.
+A sliding window's maximum, and a look-ahead limiter for podcasts that's built on it. For a
+finished episode, there's also a delivery limiter, which limits the true peak of linked channels,
+and a meter to check it. They all do an amortised constant amount of work for each sample, and
+allocate nothing after setup.
 
 Add it to a program with `stet add PATH/TO/THIS/FOLDER audio/peak_limiter`.
 
@@ -54,6 +56,85 @@ most `look_ahead + 22 * release` samples after the last peak, the audio is untou
 Gains have 31 bits. So a peak above 2^30 can land 1 under the ceiling. Each rise is rounded up, so
 recovery is quicker than `release` says if that's many minutes, or a peak barely passes the ceiling.
 
+## Delivering an episode
+`Limiter` only looks at one channel's samples, and the wave between them can go 3 dB higher, or
+more. `DeliveryLimiter` limits that wave, as `TruePeakMeter` reads it.
+
+```stet
+import audio/peak_limiter { DeliveryLimiter, DeliverySettings, TruePeakMeter }
+
+const channels = 2
+
+fn main() {
+  // A 12 kHz tone, which is half as loud on the right. No sample passes the ceiling.
+  cycle: List<i32> = [29_000, 14_500, 29_000, 14_500, -29_000, -14_500, -29_000, -14_500]
+  var audio = List.filled_by(4800 * channels, at => cycle[at % cycle.size])
+  Console.print("{true_peaks(audio)}")  // [41405, 20703]
+
+  settings = DeliverySettings { ceiling: 29_204, look_ahead: 240, release: 4800, channels }
+  var limiter = DeliveryLimiter(settings)
+  limiter.process(edit audio)
+
+  // Fetch what's still in the delay, and trim as much silence from the start.
+  var tail = List.filled(limiter.delay() * channels, i32(0))
+  limiter.drain(edit tail)
+  audio.extend(tail)
+  audio.remove_range(0, tail.size)
+  Console.print("{true_peaks(audio)}")  // [28712, 14356]
+}
+
+// Each channel's true peak. The recording's is the highest of them.
+fn true_peaks(audio: [i32]) -> List<Int> {
+  List.filled_by(channels, channel => {
+    var meter = TruePeakMeter.new(), peak = 0
+    for at in channel..audio.size by channels { peak = max(peak, meter.push(audio[at])) }
+
+    // The wave goes on after the last sample.
+    for _ in 0..11 { peak = max(peak, meter.push(0)) }
+    peak
+  })
+}
+```
+
+### The meter
+A meter takes one channel, and `push` gives an exact reading for each sample. It multiplies the last
+twelve samples, oldest first, by each of these rows and by each row reversed. Silence comes before
+the start.
+
+    14 90 -161 272 -487 1125 7964 -838 390 -218 122 -68
+    -239 240 -424 730 -1364 3810 6388 -1641 832 -477 271 -155
+
+Each sum's magnitude is divided by 8192, rounding up. The reading is the largest of those four and
+the newest sample's magnitude, and may not fit 32 bits. A recording's true peak is the highest
+reading in any channel, with eleven zeros added at the end.
+
+### The delivery limiter
+It takes interleaved `i32` samples. A frame is one sample of each channel, and all of them get the
+same gain. A block may end in the middle of a frame, and the next goes on from there.
+
+| Setting | Range | To check one |
+|-|-|-|
+| `ceiling` | 1000 to 2^31 - 1 | `DeliveryCeiling.of(n)` |
+| `look_ahead` | 48 to 2^31 - 1 frames | `DeliveryLookAhead.of(n)` |
+| `release` | 1 frame or more | `Release.of(n)` |
+| `channels` | 1 to 8 | `Channels.of(n)` |
+
+A setting that's out of range panics, and its check returns none.
+
+The output runs `delay()` frames late, which is `look_ahead + 12`. That many silent frames come out
+first, and draining that many gives the rest of the recording.
+
+A moving gain changes the wave's shape, so the limiter leaves a margin under the ceiling, of
+`4 * ceiling / (look_ahead + 1) + 16`, rounded down. The ceiling less the margin is the *mark*,
+which is 28704 above.
+- If the input's true peak passes the mark, the output's is from the mark to the ceiling.
+- A frame comes out untouched if no reading passes the mark at it, in the `look_ahead + 32` frames
+  after it, or in the `look_ahead + 32 + 22 * release` before it.
+
+The gain eases and recovers as in "The limiter". But a frame's target is the gain that brings the
+highest reading of the last `look_ahead + 23` frames down to 8 above the mark. So the gain is steady
+for 11 frames on either side of a lone peak's highest reading, and the release starts after those.
+
 ## Speed and memory
 These are the times for twenty minutes at 48 kHz (57.6 million samples), on one core of an Intel
 Xeon with AVX-512. With only AVX2, the limiter takes about 1.6 times as long on speech.
@@ -82,12 +163,16 @@ test/twenty_minutes.sh tries other windows, and harder audio:
 - A `SlidingMax` allocates 16 bytes for each value that it covers, and up to 32 KB for its batch. A
   limiter with a 5 ms look-ahead takes about 8 KB.
 
+test/delivery.sh limits twenty minutes of stereo, a sample at a time. Speech takes about 3.5 s, loud
+noise 5 s, and metering either 2.5 s. Each frame of a delivery limiter's look-ahead takes 16 bytes,
+and 8 more for each channel.
+
 package.counts tells the compiler which branches are common, and only affects speed. After changing
 the busiest code, take it again with
 `stet build bench/episodes.stet --for-package --profile -- tmp/episodes`, which takes some minutes.
 
 ## What's proved, and what's tested
-These are proved for all audio and all settings:
+These are proved of `SlidingMax` and `Limiter`, for all audio and all settings:
 - `push` returns what a scan of the window would find, including with ties, a full ring or a tick
   that wraps. The deque stays in order, and a batch leaves the same candidates as its values would
   one at a time.
@@ -113,24 +198,42 @@ These are proved for all audio and all settings:
 That doesn't prove the work constant. It leaves out any code that reads the ring without `slot`, the
 search through a batch, and all work outside candidates.stet. No proof says that a sample does skip
 the deque or go in a row when it could, or that the release is guessed well. Those only affect
-speed. The proofs take it that there's enough memory for setup, and that the settings are in range,
+speed.
+
+These are proved of the meter and the delivery limiter, also for all audio and all settings:
+- The meter's readings are exactly those of true_peak.stet, which is "The meter" above.
+- No reading of what the limiter gives back is over the ceiling, including for the eleven zeros
+  after a recording that's been drained.
+- If the input's true peak passes the mark, the output's reaches the mark.
+- Each sample comes out `delay()` frames late, after that much silence, and is only scaled and
+  rounded. All of a frame's samples get the same gain, which never turns them up.
+- That gain moves by at most 1/(`look_ahead` + 1) from one frame to the next, rounded up to 31 bits.
+- A frame that's as far from any reading over the mark as it says above comes out untouched.
+- The output is exactly what episode.stet describes. It's the same however the audio is cut into
+  blocks, and draining is the same as processing silence.
+- `push`, `process` and `drain` always finish, and never panic.
+
+All the proofs take it that there's enough memory for setup, and that the settings are in range,
 which is checked where a caller makes them.
 
-Checked by the compiler, for native builds: `push`, `process` and `drain` never allocate or free
+Checked by the compiler, for native builds: no `push`, `process` or `drain` allocates or frees
 memory. The system may still wait to supply a page of a long ring until it's first used.
 
 Only tested:
 - The time for each sample. Twenty minutes take seconds, and a window of two million takes at most 4
-  times as long as one of 250, on speech, noise, a falling run and a sawtooth.
+  times as long as one of 250, on speech, noise, a falling run and a sawtooth. That goes for the
+  delivery limiter too.
 - The loudest sample is turned down no more than it needs, or 1 more if it's above 2^30.
 - The gain only falls ahead of a lone peak and only rises after it, and it's 63% of the way back
-  after `release + look_ahead` samples.
+  after `release + look_ahead` samples. A delivery limiter may take 22 frames more.
+- A delivery limiter's settings are refused if they're out of range.
 - The built vector code gives what single steps do, on twenty minutes of audio. The proofs are of
   the source.
 
 The tests also compare the output with a plain version (plain.tests), for look-aheads from 0 to a
-million, and the maximum with a scan.
+million, and the maximum with a scan. The meter and the delivery limiter have plain versions too,
+which are compared for look-aheads from 48 to 175.
 
 A caller's own proofs can use the claims on `push`, `process` and `drain`. Those speak of
-`SlidingMax.pushed` and `Limiter.heard`, which list all the input so far. They only exist in proofs,
-and take no memory.
+the fields `pushed` and `heard`, which list all the input so far. They only exist in proofs, and
+take no memory.

@@ -11,6 +11,8 @@
 //
 // targets.stet does the first two steps, and delay.stet the third. Each can take one sample, or a
 // row of them at once, with exactly the same result.
+//
+// delivery.stet uses the same steps to limit the true peak, which meter.stet measures.
 
 pub module
 
