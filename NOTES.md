@@ -1,13 +1,18 @@
 # Notes
 
 ## Open questions
-None.
+- What should give way when a peak is in a clip's last `look_ahead` samples? The next clip's targets
+  know nothing of it, so their mean can break rule 2. With a ceiling of 1000 and a look-ahead of 3,
+  the clip 800, 800, 800, 4000 would end on 3250. For now rules 2 and 5 win, on just those inputs:
+  the gain ramps down to that peak and back up, which can turn down the first `look_ahead` samples
+  after the join. Sparing those would take a jump in the gain at the join.
 
 ## Rules that must always hold
 1. The maximum is what I'd find by scanning the whole window, even when a long falling run fills
    the ring.
 2. No sample comes out louder than the ceiling that I chose.
-3. I get the same audio however I cut it into blocks, even in the middle of a frame.
+3. I get the same audio however I cut it into blocks, even in the middle of a frame, so long as any
+   joins are at the same samples.
 4. My audio is only delayed and turned down. None of it is lost, and what's far from any peak comes
    out untouched.
 5. The gain eases down ahead of a peak and back up after it, without a jump.
@@ -16,6 +21,7 @@ None.
    mono or stereo. The one exception is a look-ahead of over 1.43 billion, which may be slower.
 8. By the true-peak meter, nothing that leaves the delivery limiter ever reads over my ceiling.
 9. The delivery limiter turns my channels down together, so no voice moves sideways.
+10. A join neither drops a sample nor adds one.
 
 ## Other rules
 - Until a window has been given `length` values, its maximum is of those that it has. It doesn't
@@ -27,3 +33,10 @@ None.
   that's used afterward carries on with its release. If a frame is unfinished, the silence finishes
   it.
 - A sample that's halfway between two whole numbers after scaling is rounded up.
+- From a join on, each target is the one that a new limiter would set for the audio from there on.
+  The delay and the mean run on across it.
+- The gain only goes below that mean around a sample that the mean would leave over the ceiling,
+  after rounding, and by no more than rules 2 and 5 need.
+- A join before any audio does nothing, and two at the same place are the same as one.
+- Marking a join can't fail, and may take time in proportion to the look-ahead. Some of that time
+  may be spent in the blocks that follow it.
