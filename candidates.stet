@@ -56,6 +56,13 @@ pub fn Candidates.new(length: Size) -> Candidates {
   Candidates { ring: List.filled(length, Candidate { value: 0, expires: 0 }), first: 0, count: 0 }
 }
 
+pub fn Candidates.clear(edit self) {
+  claim @length() == old @length() and @queue.size == 0
+
+  (@first, @count) = (0, 0)
+  @queue = proof_only([])
+}
+
 // The largest candidate, which is also the next to expire.
 pub inline fn Candidates.front(self) -> Candidate? {
   claim (result is none) == (@queue.size == 0)

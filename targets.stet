@@ -65,6 +65,13 @@ pub fn Targets.new(ceiling: Level, length: Size, release_time: Int) -> Targets {
   }
 }
 
+// Forgets the audio so far, and so sets the same targets as a new one from here on.
+pub fn Targets.restart(edit self) {
+  @peaks.clear()
+  (@tick, @floor, @cut) = (0, 0, 0)
+  @now = proof_only(Place { at: 0 })
+}
+
 // Takes a sample's level, and returns its target.
 pub inline fn Targets.step(edit self, level: Int, audio: ProofOnly<Recording>) -> Cut {
   proved require @follows(audio), level == audio.level(@now.at)

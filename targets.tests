@@ -1,3 +1,8 @@
+spec fn recording_of(samples: [i32], ceiling: Level, length: Level, time: Level) -> Recording {
+  levels = samples.map(sample => Int(sample).abs())
+  Recording { samples, levels, ceiling, window: length, length, release: time }
+}
+
 // Rounding can hide a slightly wrong target in the audio, so this compares the targets themselves.
 test "a row leaves out no sample that would have lowered a target" {
   (ceiling, peak) = each((i32(29_204), i32(60_000)), (1 << 30, i32.max_value()), (1, 1000))
@@ -9,19 +14,24 @@ test "a row leaves out no sample that would have lowered a target" {
 
     var singly = Targets(ceiling, length, release_time), in_rows = copy singly
     var cuts: [Cut; 2 * row.size] = [0; 2 * row.size]
-    audio: ProofOnly<Recording> = proof_only(
-      Recording {
-        samples,
-        levels: samples.map(sample => Int(sample).abs()),
-        ceiling,
-        window: length,
-        length,
-        release: release_time,
-      }
-    )
+    audio: ProofOnly<Recording> = proof_only(recording_of(samples, ceiling, length, release_time))
     for part in samples.chunks(row.size) {
       in_rows.step_row(part, edit cuts, audio)
       expect cuts[..row.size] == part.map(sample => singly.step(sample.abs(), audio))
     }
   }
+}
+
+test "a restart forgets both the window's peaks and the release" {
+  clip: List<i32> = [800, 2000, 800, 800, 800, 800, 800]
+  earlier = [i32(4000)] + List.filled(each(0..7), i32(3000))
+  var fresh = Targets(1000, 4, 4), used = copy fresh
+  for sample in earlier {
+    _ = used.step(sample, proof_only(recording_of(earlier, 1000, 4, 4)))
+  }
+
+  used.restart()
+
+  audio: ProofOnly<Recording> = proof_only(recording_of(clip, 1000, 4, 4))
+  for sample in clip { expect used.step(sample, audio) == fresh.step(sample, audio) }
 }
