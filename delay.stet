@@ -94,6 +94,13 @@ pub inline fn Delay.step(edit self, sample: i32, cut: Cut, audio: ProofOnly<Reco
   gain.apply((@length * unity - @cut_sum) / @length, delayed)
 }
 
+// A sample that has yet to leave. The newest has an age of 0.
+pub fn Delay.sample(self, age: Size) -> i32 {
+  require age < @length - 1
+
+  @samples[@slot_before(age + 1)]
+}
+
 pub fn Delay.steps_before_wrap(self) -> Int { @capacity - @next }
 
 pub fn Delay.can_step_row(self) -> Bool {

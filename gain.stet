@@ -27,6 +27,14 @@ pub fn for_peak(peak: Int, ceiling: Level) -> Gain {
   if peak <= ceiling { unity } else { ceiling * unity / peak }
 }
 
+// The largest gain that leaves a sample within the ceiling once it's rounded. That allows up to a
+// half more than `for_peak` does, and exactly a half only below silence, since halves round up.
+pub fn highest_safe(sample: i32, ceiling: Level) -> Gain {
+  level = Int(sample).abs()
+  if level <= ceiling { return unity }
+  (ceiling * unity + unity / 2 - if sample > 0 { 1 } else { 0 }) / level
+}
+
 // The share of a reduction that's still left one sample later, for a time constant in samples.
 pub fn decay_for(release: Int) -> Gain {
   require release >= 1

@@ -15,6 +15,20 @@ test "samples are rounded to the nearest, on both sides of silence" {
   expect [i32(3), 5, -3, -5].map(sample => apply(unity / 4, sample)) == [1, 1, -1, -1]
 }
 
+fn is_highest_safe(sample: i32, ceiling: Level) -> Bool {
+  highest = highest_safe(sample, ceiling)
+  apply(highest, sample).abs() <= ceiling
+    and (highest == unity or apply(highest + 1, sample).abs() > ceiling)
+}
+
+test "no gain above the highest safe one is safe" (sample: i32, ceiling: Level) {
+  expect is_highest_safe(sample, ceiling)
+}
+
+test "the highest safe gain allows for which way a half is rounded" {
+  expect is_highest_safe(each(i32(4096), -4096, i32.min_value(), i32.max_value()), each(1, 1000))
+}
+
 test "one time constant leaves 37% of a reduction" {
   var gain: Gain = 0
   for _ in 0..4800 { gain = recovered(gain, decay_for(4800)) }
