@@ -2,7 +2,7 @@
 
 part proofs/delay
 
-import ./gain { Cut, unity }
+import ./gain { Cut, Gain, unity }
 import ./mean { Divisor, Length, Sum, is_mean, sum_after }
 import ./model { Recording }
 import ./queue { Place }
@@ -85,13 +85,30 @@ pub inline fn Delay.step(edit self, sample: i32, cut: Cut, audio: ProofOnly<Reco
   claim result == audio.output(now)
   claim never panics
 
+  (delayed, mean_target) = @shift(sample, cut, audio)
+  gain.apply(mean_target, delayed)
+}
+
+// A step that leaves the scaling to its caller. It returns the sample and the mean for it.
+pub inline fn Delay.shift(
+  edit self,
+  sample: i32,
+  cut: Cut,
+  audio: ProofOnly<Recording>,
+) -> (i32, Gain) {
+  spec now = old @now.at
+  proved require @follows(audio), sample == audio.sample(now), unity - Int(cut) == audio.target(now)
+  claim @follows(audio) and @now.at == now + 1
+  claim result.0 == audio.delayed(now) and result.1 == audio.gain(now)
+  claim never panics
+
   proof model.total_slides(audio, now - @length, now)
   @samples[@next] = sample
   @cuts[@next] = cut
   @cut_sum += Int(cut) - @cuts[@slot_before(@length)]
   delayed = @samples[@slot_before(@length - 1)]
   @advance(1)
-  gain.apply((@length * unity - @cut_sum) / @length, delayed)
+  (delayed, (@length * unity - @cut_sum) / @length)
 }
 
 // A sample that has yet to leave. The newest has an age of 0.

@@ -12,6 +12,10 @@
 // targets.stet does the first two steps, and delay.stet the third. Each can take one sample, or a
 // row of them at once, with exactly the same result.
 //
+// At a join between clips, the first two steps start again. The new targets needn't be low enough
+// for what's still in the delay, so ramp.stet lowers the gain wherever their mean would be too
+// high.
+//
 // delivery.stet uses the same steps to limit the true peak, which meter.stet measures.
 
 pub module
@@ -24,6 +28,7 @@ import ./delivery
 import ./gain { Cut }
 import ./meter
 import ./model { Recording }
+import ./ramp { Ramp }
 import ./row
 import ./sliding_max
 import ./targets { Targets }
@@ -81,6 +86,7 @@ pub fn Limiter.new(settings: Settings) -> Limiter {
   stages = Stages {
     targets: Targets(settings.ceiling, length, settings.release),
     delay: Delay(length),
+    ramp: Ramp(settings.ceiling, length),
   }
 
   proof stages.delay.follows_silence(recording([], settings))
@@ -100,7 +106,9 @@ pub fn Limiter.process(edit self, edit block: [i32]) {
   audio: ProofOnly<Recording> = proof_only(recording(@heard + block, @settings))
   proof @stages.delay.follows_longer(recording(@heard, @settings), audio)
   proof @stages.targets.follows_longer(recording(@heard, @settings), audio)
-  if block.size < row.size {
+  if @stages.ramp.is_active() {
+    @stages.process_after_join(edit block, audio)
+  } else if block.size < row.size {
     @stages.process_singly(edit block, audio)
   } else {
     @stages.process_rows(edit block, audio)
@@ -128,9 +136,22 @@ pub fn Limiter.drain(edit self, edit block: [i32]) {
   @process(edit block)
 }
 
+// Marks the next sample as the first of a new clip, whose targets owe nothing to the audio before
+// it. The delay runs on, so there's no need to drain.
+pub fn Limiter.join(edit self) {
+  claim never panics
+  claim terminates
+  claim never allocates
+  claim never frees
+
+  @stages.targets.restart()
+  @stages.ramp.plan(@stages.delay)
+}
+
 type Stages {
   targets: Targets,
   delay: Delay,
+  ramp: Ramp,
   cuts: [Cut; 2 * row.size] = [0; 2 * row.size],  // Scratch space for a row's targets.
 }
 
@@ -165,6 +186,18 @@ fn Stages.process_singly(edit self, edit block: [i32], audio: ProofOnly<Recordin
 
     block[at] = @delay.step(block[at], @targets.step(block[at].abs(), audio), audio)
   }
+}
+
+// The ramp takes a sample at a time. It's over within two look-aheads, and then rows take the rest.
+fn Stages.process_after_join(edit self, edit block: [i32], audio: ProofOnly<Recording>) {
+  var at: Size = 0
+  while at < block.size and @ramp.is_active() {
+    (delayed, mean) = @delay.shift(block[at], @targets.step(block[at].abs(), audio), audio)
+    block[at] = gain.apply(@ramp.step(mean), delayed)
+    at += 1
+  }
+
+  @process_rows(edit block[at..], audio)
 }
 
 // A block is often part of a long recording, so it pays to ask for what follows it too.

@@ -245,3 +245,156 @@ test "the gain gets 63% of the way back in one release, plus at most the look-ah
   expect percent_recovered(look_ahead, release, later: release) <= 63
   expect percent_recovered(look_ahead, release, later: release + look_ahead) >= 63
 }
+
+// The rest are about joins.
+
+// The output for clips with a join between each, drained and lined up with the input.
+fn joined(clips: [List<i32>], settings: Settings, block_size: Int = 1_000_000) -> List<i32> {
+  var limiter = Limiter(settings), output = List<i32>()
+  for index, clip in clips {
+    if index > 0 { limiter.join() }
+    var audio = copy clip
+
+    // An empty clip is given as an empty block.
+    for at in 0..max(audio.size, 1) by block_size {
+      limiter.process(edit audio[at..min(at + block_size, audio.size)])
+    }
+
+    output.extend(audio)
+  }
+
+  var tail = List.filled(settings.look_ahead, i32.min_value())
+  limiter.drain(edit tail)
+  copy (output + tail)[settings.look_ahead..]
+}
+
+const small = Settings { ceiling: 1000, look_ahead: 3, release: 4 }
+const thump: List<i32> = [4000, 800, 800, 800, 800, 800]
+const steady: List<i32> = [800, 800, 800, 800]
+
+test "a join stops a thump from ducking the next clip" {
+  expect joined([thump, steady], small) == [1000, 238, 303, 453, 603, 716, 800, 800, 800, 800]
+  expect joined([thump + steady], small) == [1000, 238, 303, 390, 492, 569, 627, 670, 703, 727]
+}
+
+test "a clip starts as it would by itself" {
+  second: List<i32> = [800, -2000, 800, 800]
+  output = joined([thump, second], small)
+  expect output == [1000, 238, 303, 453, 503, 516, 500, -1000, 425, 469]
+  expect output[thump.size..] == undelayed(second, small)
+}
+
+test "a drain can follow a join" {
+  var limiter = Limiter(small), block = copy thump, tail = [i32(-1); 3]
+  limiter.process(edit block)
+  limiter.join()
+  limiter.drain(edit tail)
+  expect block[3..] + tail == [1000, 238, 303, 453, 603, 716]
+}
+
+test "a join before any audio does nothing, and two at one place are the same as one" {
+  expect joined([[], thump, [], steady], small)
+    == [1000, 238, 303, 453, 603, 716, 800, 800, 800, 800]
+}
+
+test "with no look-ahead, the gain is back at once after a join" {
+  expect joined([[4000, 800], [800, 800]], Settings { ..small, look_ahead: 0 })
+    == [1000, 350, 800, 800]
+}
+
+test "the gain eases back over the 5 ms before a join, in blocks of any size" {
+  settings = Settings { ceiling: 29_204, look_ahead: 240, release: 4800 }
+  var input = List.filled(3000, i32(10_000))
+  input[100] = 232_000
+  clips = [copy input[..1000], copy input[1000..]]
+  output = joined(clips, settings, block_size: each(3000, 1, 64, 257))
+  expect output[..760] == undelayed(input, settings)[..760]
+  expect output[760] == 2220 and output[880] == 6159 and output[999] == 9968
+  expect output[1000..] == input[1000..] and output == joined(clips, settings)
+}
+
+test "a peak that's still in the delay at a join stays under the ceiling, without a jump" {
+  late: List<i32> = [800, 800, 800, 4000]
+
+  // The mean alone would give 650, 650, 650, 3250.
+  expect joined([late, steady], small) == [650, 600, 400, 1000, 400, 600, 800, 800]
+  expect joined([late, [], steady], small) == joined([late, steady], small)
+  expect joined([late, []], small) == [650, 600, 400, 1000]
+}
+
+test "the ceiling holds when several clips are in the delay at once" {
+  expect joined([[800, -4000], [800], [2000], steady], small)
+    == [400, -1000, 400, 1000, 600, 800, 800, 800]
+}
+
+test "a late peak is scaled by the mean alone, if that keeps it under the ceiling" {
+  // That's thanks to an earlier peak, then to one in the next clip, and then to rounding.
+  expect joined([[4000, 800, 800, 800, 1100, 800], steady], small)
+    == [1000, 238, 303, 453, 829, 716, 800, 800, 800, 800]
+  expect joined([[800, 800, 800, 2000], [4000, 800, 800]], small)
+    == [700, 550, 400, 625, 1000, 238, 303]
+  expect joined([[800, 1001, 800, 800], [800, 800]], small) == [799, 1000, 800, 800, 800, 800]
+}
+
+fn joins_as_plain(clips: [List<i32>], settings: Settings, block_size: Int) -> Bool {
+  Settings { ceiling, look_ahead, release } = settings
+  var drained = copy clips
+  drained[clips.size - 1].grow_by(look_ahead, 0)
+  by_mean = plain.joined_by_mean(drained, ceiling, look_ahead, release)
+  output = joined(clips, settings, block_size)
+  output == plain.joined(drained, ceiling, look_ahead, release)[look_ahead..]
+    and is_under(output, ceiling)
+    and (output == by_mean[look_ahead..]) == is_under(by_mean, ceiling)
+}
+
+test "clips are joined as the plain version says" (
+  first: List<i32>,
+  rest: List<List<i32>>,
+  short: Short,
+) {
+  expect joins_as_plain([first] + rest, short.settings(), block_size: 5)
+}
+
+test "long clips in blocks of any size are joined as the plain version says" (seed: Int) {
+  var rng = random.new(seed)
+  ceiling = any_scale(edit rng)
+  settings = Settings { ceiling, look_ahead: rng.below(100), release: any_scale(edit rng) }
+  input = any_audio(edit rng, ceiling)
+  var clips: List<List<i32>> = [[]]
+  for sample in input {
+    if rng.chance(if sample.abs() > ceiling { 0.02 } else { 0.002 }) { clips.push([]) }
+    clips[clips.size - 1].push(sample)
+  }
+
+  expect joins_as_plain(clips, settings, block_size: 1 + rng.below(500))
+}
+
+test "joins lose no sample, and the gain never jumps at one" (
+  levels: List<List<u8>>,
+  look_ahead: ShortLookAhead,
+  release: Release,
+) {
+  clips = levels.map(clip => clip.map(level => (i32(level) + 1) * 1_000_000))
+  input = clips.flat_map(clip => clip)
+  output = joined(clips, Settings { ceiling: 20_000_000, look_ahead, release })
+  expect output.size == input.size
+  gains = List.filled_by(input.size, at => F64(output[at]) / F64(input[at]))
+  expect gains.all(share => 0.0 < share <= 1.0)
+  for at in 1..gains.size {
+    expect (gains[at] - gains[at - 1]).abs() <= 1.0 / F64(look_ahead + 1) + 2e-6
+  }
+}
+
+test "draining is the same as processing silence, on either side of a join" {
+  var drained = Limiter(small), block: List<i32> = [800, 800, 800, 4000]
+  drained.process(edit block)
+  var fed = copy drained
+  for size in [each(0..5), each(0..5), 3] {
+    var tail = List.filled(size, i32.min_value()), silence = List.filled(size, i32(0))
+    drained.drain(edit tail)
+    fed.process(edit silence)
+    expect tail == silence
+    drained.join()
+    fed.join()
+  }
+}

@@ -49,6 +49,63 @@ test "the two plain versions agree" (input: List<i32>, ceiling: u16, look_ahead:
     == limited(input, 1 + Int(ceiling), look_ahead % 8, 1 + Int(release))
 }
 
+// The same for clips with a join between each, as the mean of their targets alone would scale them.
+// That can pass the ceiling.
+pub fn joined_by_mean(
+  clips: [List<i32>],
+  ceiling: Int,
+  look_ahead: Int,
+  release: Int,
+) -> List<i32> {
+  leaving(clips, ceiling, look_ahead, release).map(((sample, mean)) => scaled(sample, mean))
+}
+
+// With a ramp down to each sample that its mean would leave over the ceiling, and back up.
+pub fn joined(clips: [List<i32>], ceiling: Int, look_ahead: Int, release: Int) -> List<i32> {
+  pairs = leaving(clips, ceiling, look_ahead, release)
+  var gains = pairs.map(((_, mean)) => mean)
+  for peak_at, (sample, mean) in pairs {
+    if scaled(sample, mean).abs() <= ceiling { continue }
+    var safe = 0
+    for bit in reverse 0..31 {
+      if scaled(sample, safe + (1 << bit)).abs() <= ceiling { safe += 1 << bit }
+    }
+
+    for at in max(peak_at - look_ahead, 0)..min(peak_at + look_ahead + 1, gains.size) {
+      gains[at] = min(gains[at], safe + (at - peak_at).abs() * full.ceil_div(look_ahead + 1))
+    }
+  }
+
+  List.filled_by(pairs.size, at => scaled(pairs[at].0, gains[at]))
+}
+
+// Each sample that leaves the delay, and the mean of the latest targets as it does.
+fn leaving(clips: [List<i32>], ceiling: Int, look_ahead: Int, release: Int) -> List<(i32, Int)> {
+  kept = full - full.ceil_div(release)
+  var samples = List.filled(look_ahead, i32(0)), targets = List.filled(look_ahead, full)
+  for clip in clips {
+    var target = full
+    for at in 0..clip.size {
+      target = full - (full - target) * kept / full
+      for sample in clip[..=at].last_items(look_ahead + 1) {
+        if sample != 0 { target = min(target, ceiling * full / Int(sample).abs()) }
+      }
+
+      targets.push(target)
+    }
+
+    samples.extend(clip)
+  }
+
+  List.filled_by(samples.size - look_ahead, at => {
+    (samples[at], targets[at..=at + look_ahead].sum() / (look_ahead + 1))
+  })
+}
+
+fn scaled(sample: i32, gain: Int) -> i32 {
+  i32((2 * Int(sample) * gain + full).floor_div(2 * full))
+}
+
 const rows: List<List<Int>> = [
   [14, 90, -161, 272, -487, 1125, 7964, -838, 390, -218, 122, -68],
   [-239, 240, -424, 730, -1364, 3810, 6388, -1641, 832, -477, 271, -155],
