@@ -50,7 +50,7 @@ pub spec fn Episode.track(self, channel: Int) -> Recording {
 
   claim result.samples.size == @whole_frames() + 1 and result.ceiling == @mark() + 8
   claim result.window == @look_ahead + 23 and result.length == @look_ahead + 1
-  claim result.release == @release
+  claim result.release == @release and result.joins.size == 0
 
   frames = range_list(0, @whole_frames() + 1)
   Recording {

@@ -30,6 +30,8 @@ pub fn for_peak(peak: Int, ceiling: Level) -> Gain {
 // The largest gain that leaves a sample within the ceiling once it's rounded. That allows up to a
 // half more than `for_peak` does, and exactly a half only below silence, since halves round up.
 pub fn highest_safe(sample: i32, ceiling: Level) -> Gain {
+  claim result >= 1 and result == model.safe(sample, ceiling)
+
   level = Int(sample).abs()
   if level <= ceiling { return unity }
   (ceiling * unity + unity / 2 - if sample > 0 { 1 } else { 0 }) / level

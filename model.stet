@@ -1,7 +1,9 @@
 // What the limiter should give back, as README.md describes it. This is only for proofs, and shares
 // no code with the real one.
 
-part proofs/model
+part ramp_model, proofs/model, proofs/joins
+
+import ./queue { Place }
 
 // The gain that leaves a sample as it is.
 pub const full = 2_147_483_648
@@ -14,6 +16,7 @@ pub spec data Recording {
   window: Int,  // How many levels a target is low enough for.
   length: Int,  // How many targets a gain is the mean of.
   release: Int,
+  joins: List<Place> = [],  // The samples that start a new clip.
 } where ceiling >= 1 and window >= length >= 1 and release >= 1 and levels.size == samples.size
 
 // There's silence before the start.
@@ -65,7 +68,7 @@ pub spec fn Recording.allowed_by_all(self, from: Int, to: Int) -> Int {
   if from >= to { full } else { min(@allowed_by_all(from, to - 1), @allowed_by(to - 1)) }
 }
 
-// The target that's set as the sample at `at` comes in.
+// The target that's set as the sample at `at` comes in, if the recording is all one clip.
 pub spec fn Recording.target(self, at: Int) -> Int {
   opaque
 
@@ -77,6 +80,44 @@ pub spec fn Recording.target(self, at: Int) -> Int {
   min(@allowed_by_all(at + 1 - @window, at + 1), risen(@target(at - 1), @release))
 }
 
+// The start of the clip that has the sample at `at`.
+pub spec fn Recording.clip_start(self, at: Int) -> Int {
+  opaque
+
+  claim 0 <= result <= max(at, 0)
+  claim result == 0 or @joins.has(Place { at: result })
+  decreases at
+
+  if at <= 0 { 0 } else if @joins.has(Place { at }) { at } else { @clip_start(at - 1) }
+}
+
+// What a new limiter would have, given only the audio from `start` on.
+pub spec fn Recording.clip_from(self, start: Int) -> Recording {
+  opaque
+
+  claim result.ceiling == @ceiling and result.window == @window and result.length == @length
+  claim result.release == @release and result.joins.size == 0
+  claim if 0 <= start <= @samples.size { result.samples.size == @samples.size - start }
+
+  from = start.clamp(0, @samples.size)
+  Recording { ..self, samples: @samples[from..], levels: @levels[from..], joins: [] }
+}
+
+pub spec fn Recording.last_join(self) -> Int { @clip_start(@samples.size) }
+
+pub spec fn Recording.last_clip(self) -> Recording { @clip_from(@last_join()) }
+
+// From a join on, each target is the one that a new limiter would set.
+pub spec fn Recording.joined_target(self, at: Int) -> Int {
+  opaque
+
+  claim 1 <= result <= full
+  claim if at < 0 { result == full }
+  claim if @joins.size == 0 { result == @target(at) }
+
+  @clip_from(@clip_start(at)).target(at - @clip_start(at))
+}
+
 // The sum of the targets from `from` up to `to`.
 pub spec fn Recording.total(self, from: Int, to: Int) -> Int {
   opaque
@@ -84,7 +125,7 @@ pub spec fn Recording.total(self, from: Int, to: Int) -> Int {
   claim if from <= to { to - from <= result <= (to - from) * full }
   decreases to - from
 
-  if from >= to { 0 } else { @total(from, to - 1) + @target(to - 1) }
+  if from >= to { 0 } else { @total(from, to - 1) + @joined_target(to - 1) }
 }
 
 // The mean of the last `length` targets.
@@ -105,7 +146,13 @@ pub spec fn scaled(sample: Int, gain: Int) -> Int {
 // The sample that leaves as the one at `at` comes in.
 pub spec fn Recording.delayed(self, at: Int) -> i32 { @sample(at + 1 - @length) }
 
+// What the mean alone would give back. ramp_model.stet adds what a join needs.
 pub spec fn Recording.output(self, at: Int) -> Int { scaled(@delayed(at), @gain(at)) }
+
+// Whether each level is just its sample's magnitude, as it is in the one-channel limiter.
+pub spec fn Recording.has_own_levels(self) -> Bool {
+  every at in 0..@samples.size { @levels[at] == Int(@samples[at]).abs() }
+}
 
 // Whether no level from `from` up to `to` passes the ceiling.
 pub spec fn Recording.is_quiet(self, from: Int, to: Int) -> Bool {
@@ -120,21 +167,7 @@ pub spec fn Recording.leads_to(self, longer: Recording) -> Bool {
     and @window == longer.window
     and @length == longer.length
     and @release == longer.release
-}
-
-// No sample comes out louder than the ceiling.
-pub proof fn stays_under_ceiling(audio: Recording, at: Int) {
-  require Int(audio.delayed(at)).abs() == audio.level(at + 1 - audio.length)
-  claim -audio.ceiling <= audio.output(at) <= audio.ceiling
-
-  from = at + 1 - audio.length
-
-  // The delayed sample was in the window for each target in the mean, so all are low enough for it.
-  prove every later in from..at + 1 { audio.target(later) <= audio.allowed_by(from) }
-
-  // So their mean is too.
-  total_is_between(audio, from, at + 1, 0, audio.allowed_by(from))
-  allowed_gain_is_safe(audio.delayed(at), audio.gain(at), audio.ceiling)
+    and every at in 0..@samples.size { @joins.has(Place { at }) == longer.joins.has(Place { at }) }
 }
 
 // No sample is turned up or flipped.
@@ -147,8 +180,10 @@ pub proof fn leaves_quiet_audio(audio: Recording, at: Int) {
   require every earlier in 0..at + 1 { audio.level(earlier) <= audio.ceiling }
   claim audio.output(at) == audio.delayed(at)
 
-  prove every earlier in at + 1 - audio.length..at + 1 { audio.target(earlier) == full } by {
-    quiet_target_is_full(audio, earlier)
+  prove every earlier in at + 1 - audio.length..at + 1 { audio.joined_target(earlier) == full } by {
+    start = audio.clip_start(earlier)
+    clip_is_quiet(audio, start, start, earlier + 1)
+    quiet_target_is_full(audio.clip_from(start), earlier - start)
   }
 }
 
@@ -161,8 +196,10 @@ pub proof fn recovers(audio: Recording, at: Int) {
 
   claim audio.output(at) == audio.delayed(at) and audio.gain(at) == full
 
-  prove every earlier in at - look_ahead..at + 1 { audio.target(earlier) == full } by {
-    cut_after_releases(audio, earlier - 22 * audio.release, 22)
+  prove every earlier in at - look_ahead..at + 1 { audio.joined_target(earlier) == full } by {
+    (start, calm) = (audio.clip_start(earlier), earlier - 22 * audio.release)
+    clip_is_quiet(audio, start, calm + 2 - audio.window, earlier + 1)
+    cut_after_releases(audio.clip_from(start), calm - start, 22)
   }
 }
 

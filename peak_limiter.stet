@@ -28,6 +28,7 @@ import ./delivery
 import ./gain { Cut }
 import ./meter
 import ./model { Recording }
+import ./queue
 import ./ramp { Ramp }
 import ./row
 import ./sliding_max
@@ -40,6 +41,7 @@ pub type DeliverySettings = delivery.DeliverySettings
 pub type DeliveryCeiling = delivery.DeliveryCeiling
 pub type DeliveryLookAhead = delivery.DeliveryLookAhead
 pub type Channels = delivery.Channels
+pub type Place = queue.Place  // This is only for proofs, which use it to say where a join is.
 
 pub type Ceiling = Int where 1 <= it <= i32.max_value()
 
@@ -62,12 +64,15 @@ pub data Settings {
 pub type Limiter {
   pub readonly settings: Settings,
   stages: Stages,
-  pub readonly heard: ProofOnly<List<i32>> = proof_only([]),  // Every sample that has come in.
+  pub readonly heard: ProofOnly<List<i32>> = proof_only([]),    // Every sample that has come in.
+  pub readonly joins: ProofOnly<List<Place>> = proof_only([]),  // Where in that each join was.
 }
   // This also ties both stages' lengths to the look-ahead, and so to each other.
-  claim @stages.follows(recording(@heard, @settings), @heard.size)
+  claim @stages.follows(recording(@heard, @joins, @settings), @heard.size)
+  claim @stages.ramp.follows(recording(@heard, @joins, @settings), @heard.size)
+  claim every join in @joins { join.at <= @heard.size }
 
-internal spec fn recording(samples: [i32], settings: Settings) -> Recording {
+internal spec fn recording(samples: [i32], joins: [Place], settings: Settings) -> Recording {
   Recording {
     samples,
     levels: samples.map(sample => Int(sample).abs()),
@@ -75,12 +80,13 @@ internal spec fn recording(samples: [i32], settings: Settings) -> Recording {
     window: settings.look_ahead + 1,
     length: settings.look_ahead + 1,
     release: settings.release,
+    joins,
   }
 }
 
 // Makes a limiter that has heard only silence. This allocates all the memory that it will use.
 pub fn Limiter.new(settings: Settings) -> Limiter {
-  claim result.settings == settings and result.heard.size == 0
+  claim result.settings == settings and result.heard.size == 0 and result.joins.size == 0
 
   length = settings.look_ahead + 1
   stages = Stages {
@@ -89,23 +95,33 @@ pub fn Limiter.new(settings: Settings) -> Limiter {
     ramp: Ramp(settings.ceiling, length),
   }
 
-  proof stages.delay.follows_silence(recording([], settings))
+  proof stages.delay.follows_silence(recording([], [], settings))
   Limiter { settings, stages }
 }
 
 // Replaces a block of any size with the limited audio, which runs `look_ahead` samples behind it.
 pub fn Limiter.process(edit self, edit block: [i32]) {
   claim @heard == old @heard + old block and @settings == old @settings
-  claim is_output(block, recording(@heard, @settings), old @heard.size, block.size)
+  claim @joins == old @joins
+  claim is_ramped_output(block, recording(@heard, @joins, @settings), old @heard.size, block.size)
   claim every sample in block { -@settings.ceiling <= sample <= @settings.ceiling }
   claim never panics
   claim terminates
   claim never allocates
   claim never frees
 
-  audio: ProofOnly<Recording> = proof_only(recording(@heard + block, @settings))
-  proof @stages.delay.follows_longer(recording(@heard, @settings), audio)
-  proof @stages.targets.follows_longer(recording(@heard, @settings), audio)
+  audio: ProofOnly<Recording> = proof_only(recording(@heard + block, @joins, @settings))
+  proof {
+    before = recording(@heard, @joins, @settings)
+    model.last_clip_goes_on(before, audio)
+    @stages.delay.follows_longer(before, audio)
+    @stages.targets.follows_longer(before.last_clip(), audio.last_clip())
+    @stages.ramp.follows_longer(before, audio)
+    if not @stages.ramp.is_active() {
+      @stages.ramp.stays_over(audio, @heard.size, audio.samples.size)
+    }
+  }
+
   if @stages.ramp.is_active() {
     @stages.process_after_join(edit block, audio)
   } else if block.size < row.size {
@@ -125,7 +141,8 @@ pub fn Limiter.process(edit self, edit block: [i32]) {
 // a recording, drain `look_ahead` samples to get the rest of it.
 pub fn Limiter.drain(edit self, edit block: [i32]) {
   claim @heard == old @heard + List.filled(block.size, i32(0)) and @settings == old @settings
-  claim is_output(block, recording(@heard, @settings), old @heard.size, block.size)
+  claim @joins == old @joins
+  claim is_ramped_output(block, recording(@heard, @joins, @settings), old @heard.size, block.size)
   claim every sample in block { -@settings.ceiling <= sample <= @settings.ceiling }
   claim never panics
   claim terminates
@@ -139,13 +156,20 @@ pub fn Limiter.drain(edit self, edit block: [i32]) {
 // Marks the next sample as the first of a new clip, whose targets owe nothing to the audio before
 // it. The delay runs on, so there's no need to drain.
 pub fn Limiter.join(edit self) {
+  claim @heard == old @heard and @settings == old @settings
+  claim @joins == old @joins + [Place { at: @heard.size }]
   claim never panics
   claim terminates
   claim never allocates
   claim never frees
 
-  @stages.targets.restart()
-  @stages.ramp.plan(@stages.delay)
+  before: ProofOnly<Recording> = proof_only(recording(@heard, @joins, @settings))
+  @joins = proof_only(@joins + [Place { at: @heard.size }])
+  audio: ProofOnly<Recording> = proof_only(recording(@heard, @joins, @settings))
+  prove audio.last_join() == @heard.size
+  proof @stages.delay.follows_longer(before, audio)
+  @stages.targets.restart(proof_only(audio.last_clip()))
+  @stages.ramp.plan(@stages.delay, before, audio)
 }
 
 type Stages {
@@ -155,24 +179,29 @@ type Stages {
   cuts: [Cut; 2 * row.size] = [0; 2 * row.size],  // Scratch space for a row's targets.
 }
 
-spec fn Stages.now(self) -> Int { @targets.now.at }
+spec fn Stages.now(self) -> Int { @delay.now.at }
 
-// Whether both stages are where the model says they should be, having taken `audio` up to `now`.
+// Whether the targets and the delay are where the model says they should be, having taken `audio`
+// up to `now`. The targets only know of the last clip.
 spec fn Stages.follows(self, audio: Recording, now: Int) -> Bool {
-  @targets.follows(audio)
-    and @targets.now.at == now
+  @targets.follows(audio.last_clip())
+    and @targets.now.at == now - audio.last_join()
     and @delay.follows(audio)
     and @delay.now.at == now
 }
 
 spec fn is_input(block: [i32], audio: Recording, start: Int, from: Int) -> Bool {
-  every k in max(from, 0)..block.size {
+  start + block.size <= audio.samples.size and every k in max(from, 0)..block.size {
     block[k] == audio.sample(start + k) and block[k].abs() == audio.level(start + k)
   }
 }
 
 spec fn is_output(block: [i32], audio: Recording, start: Int, to: Int) -> Bool {
   every k in 0..min(to, block.size) { block[k] == audio.output(start + k) }
+}
+
+spec fn is_ramped_output(block: [i32], audio: Recording, start: Int, to: Int) -> Bool {
+  every k in 0..min(to, block.size) { block[k] == audio.ramped_output(start + k) }
 }
 
 fn Stages.process_singly(edit self, edit block: [i32], audio: ProofOnly<Recording>) {
@@ -184,19 +213,36 @@ fn Stages.process_singly(edit self, edit block: [i32], audio: ProofOnly<Recordin
   for at in 0..block.size {
     invariant @follows(audio, start + at) and is_input(block, audio, start, at)
 
-    block[at] = @delay.step(block[at], @targets.step(block[at].abs(), audio), audio)
+    proof model.in_last_clip(audio, start + at)
+    cut = @targets.step(block[at].abs(), proof_only(audio.last_clip()))
+    block[at] = @delay.step(block[at], cut, audio)
   }
 }
 
 // The ramp takes a sample at a time. It's over within two look-aheads, and then rows take the rest.
 fn Stages.process_after_join(edit self, edit block: [i32], audio: ProofOnly<Recording>) {
+  spec start = old @now()
+  proved require @follows(audio, start),
+    @ramp.follows(audio, start),
+    is_input(block, audio, start, 0)
+  claim @follows(audio, start + block.size) and @ramp.follows(audio, start + block.size)
+  claim is_ramped_output(block, audio, start, block.size)
+  claim never panics
+
   var at: Size = 0
   while at < block.size and @ramp.is_active() {
-    (delayed, mean) = @delay.shift(block[at], @targets.step(block[at].abs(), audio), audio)
-    block[at] = gain.apply(@ramp.step(mean), delayed)
+    invariant at <= block.size and @follows(audio, start + at) and is_input(block, audio, start, at)
+    invariant @ramp.follows(audio, start + at) and is_ramped_output(block, audio, start, at)
+
+    proof model.in_last_clip(audio, start + at)
+    cut = @targets.step(block[at].abs(), proof_only(audio.last_clip()))
+    (delayed, mean) = @delay.shift(block[at], cut, audio)
+    block[at] = gain.apply(@ramp.step(mean, audio, proof_only(Place { at: start + at })), delayed)
     at += 1
   }
 
+  if at == block.size { return }
+  proof @ramp.stays_over(audio, start + at, start + block.size)
   @process_rows(edit block[at..], audio)
 }
 
@@ -215,7 +261,19 @@ simd fn Stages.process_rows(edit self, edit block: [i32], audio: ProofOnly<Recor
     invariant at <= block.size and @follows(audio, start + at) and is_input(block, audio, start, at)
 
     if at + row.size <= block.size and @delay.can_step_row() {
-      @targets.step_row(block[at..at + row.size], edit @cuts, audio)
+      prove every k in 0..row.size {
+        block[at + k].abs() == audio.last_clip().level(@targets.now.at + k)
+      } by {
+        model.in_last_clip(audio, start + at + k)
+      }
+
+      @targets.step_row(block[at..at + row.size], edit @cuts, proof_only(audio.last_clip()))
+      prove every k in 0..row.size {
+        gain.unity - Int(@cuts[k]) == audio.joined_target(start + at + k)
+      } by {
+        model.in_last_clip(audio, start + at + k)
+      }
+
       row.store(edit block, at, @delay.step_row(row.load(block, at), row.load(@cuts, 0), audio))
       for offset in 0..row.size by samples_per_cache_line {
         block.prefetch(at + prefetch_distance + offset)

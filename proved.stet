@@ -14,13 +14,13 @@ pub fn blocks_make_no_difference(limiter: Limiter, audio: [i32], sizes: [Size]) 
   var at_once = copy limiter, whole = copy audio
   at_once.process(edit whole)
 
-  spec all = recording(limiter.heard + audio, limiter.settings)
+  spec all = recording(limiter.heard + audio, limiter.joins, limiter.settings)
   var in_blocks = copy limiter, cut_up = copy audio, at: Size = 0
   for size in sizes {
     invariant at <= audio.size
       and cut_up.size == audio.size
       and in_blocks.settings == limiter.settings
-    invariant in_blocks.heard == limiter.heard + audio[..at]
+    invariant in_blocks.heard == limiter.heard + audio[..at] and in_blocks.joins == limiter.joins
     invariant every k in 0..audio.size {
       cut_up[k] == if k < at { whole[k] } else { audio[k] }
     }
@@ -30,8 +30,8 @@ pub fn blocks_make_no_difference(limiter: Limiter, audio: [i32], sizes: [Size]) 
     in_blocks.process(edit cut_up[at..end])
     prove in_blocks.heard == limiter.heard + audio[..end]
     prove every k in at..end { cut_up[k] == whole[k] } by {
-      model.ignores_the_future(
-        recording(in_blocks.heard, limiter.settings),
+      model.ramp_ignores_the_future(
+        recording(in_blocks.heard, limiter.joins, limiter.settings),
         all,
         limiter.heard.size + k,
       )
@@ -60,12 +60,16 @@ pub fn limited(input: [i32], settings: Settings) -> List<i32> {
   limiter.process(edit output)
   limiter.drain(edit tail)
 
-  spec all = recording(limiter.heard, settings)
-  prove every at in 0..input.size { output[at] == all.output(at) } by {
-    model.ignores_the_future(recording(input, settings), all, at)
+  spec all = recording(limiter.heard, [], settings)
+  output.extend(tail)
+  prove every at in 0..output.size { output[at] == all.output(at) } by {
+    if at < input.size {
+      model.ramp_ignores_the_future(recording(input, [], settings), all, at)
+    }
+
+    model.needs_no_ramp(all, at)
   }
 
-  output.extend(tail)
   prove every at in 0..output.size {
     min(all.delayed(at), 0) <= output[at] <= max(all.delayed(at), 0)
   } by {

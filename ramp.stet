@@ -5,9 +5,13 @@
 // back up instead. The ramp is as steep as a mean can ever move, so it never dips below a mean that
 // would have got low enough in time.
 
+part proofs/ramp
+
 import ./delay { Delay }
 import ./gain { Cut, Gain, Level, unity }
 import ./mean { Length }
+import ./model { Recording }
+import ./queue { Place }
 
 pub type Ramp {
   ceiling: Level,
@@ -18,17 +22,53 @@ pub type Ramp {
   held: Gain = unity,  // The latest gain if that was below the mean, and otherwise unity.
 } where waiting <= cuts.size
 
+// Whether this is where the model says it should be, having taken `audio` up to `now`.
+pub spec fn Ramp.follows(self, audio: Recording, now: Int) -> Bool {
+  (join, latest) = (audio.last_join(), audio.ramped_gain(now - 1))
+  @ceiling == audio.ceiling
+    and @slope == audio.slope()
+    and @cuts.size == audio.length - 1
+    and join <= now
+    and (@waiting == max(join + @cuts.size - now, 0) or (join == 0 and @waiting == 0))
+    and @held == (if latest < audio.gain(now - 1) { latest } else { unity })
+    and every age in 0..@waiting {
+      unity - Int(@cuts[age]) == audio.way_down(join - 1 - age, join)
+    }
+}
+
 // `length` is how many targets are in a mean.
 pub fn Ramp.new(ceiling: Level, length: Length) -> Ramp {
+  spec silence = Recording { samples: [], levels: [], ceiling, window: length, length, release: 1 }
+  claim every release: Int {
+    if release >= 1 { result.follows(Recording { ..silence, release }, 0) }
+  }
+
   no_cut: Cut = 0
   Ramp { ceiling, slope: unity.ceil_div(length), cuts: List.filled(length - 1, no_cut) }
 }
 
 // Works out the way down to each sample that's in the delay, including any from earlier clips.
-pub fn Ramp.plan(edit self, delay: Delay) {
+pub fn Ramp.plan(
+  edit self,
+  delay: Delay,
+  before: ProofOnly<Recording>,
+  audio: ProofOnly<Recording>,
+) {
+  spec now = delay.now.at
+  proved require @follows(before, now), before.samples.size == now, before.leads_to(audio)
+  proved require delay.follows(audio), audio.last_join() == now
+  claim @follows(audio, now)
+  claim never panics
+
+  proof model.ramp_ignores_the_future(before, audio, now - 1)
   var highest: Gain = unity
   for age in 0..@cuts.size {
-    highest = min(gain.highest_safe(delay.sample(age), @ceiling), highest + @slope)
+    invariant highest >= 1 and highest == audio.way_down(now - age, now)
+    invariant every newer in 0..age {
+      unity - Int(@cuts[newer]) == audio.way_down(now - 1 - newer, now)
+    }
+
+    highest = min(gain.highest_safe(delay.sample(age, audio), @ceiling), highest + @slope)
     @cuts[age] = i32(unity - highest)
   }
 
@@ -39,7 +79,17 @@ pub fn Ramp.plan(edit self, delay: Delay) {
 pub fn Ramp.is_active(self) -> Bool { @waiting > 0 or @held < unity }
 
 // Takes the mean for the sample that's leaving, and returns its gain.
-pub fn Ramp.step(edit self, mean: Gain) -> Gain {
+pub fn Ramp.step(
+  edit self,
+  mean: Gain,
+  audio: ProofOnly<Recording>,
+  now: ProofOnly<Place>,
+) -> Gain {
+  proved require @follows(audio, now.at), now.at < audio.samples.size, mean == audio.gain(now.at)
+  claim @follows(audio, now.at + 1) and result == audio.ramped_gain(now.at)
+
+  proof model.same_clip(audio, now.at, audio.samples.size)
+  proof model.never_jumps(audio, now.at)
   var lowest: Gain = min(mean, @held + @slope)
   if @waiting > 0 {
     @waiting -= 1

@@ -31,12 +31,14 @@ pub type Targets {
   claim is_within(@peaks.queue, @now.at - @length, @now.at)
   claim @floor <= @cut and @now.at >= 0
 
+pub spec fn Targets.has_settings_of(self, audio: Recording) -> Bool {
+  audio.ceiling == @ceiling and audio.window == @length and audio.release == @release.time
+}
+
 // Whether this is where the model says it should be, having taken `audio` up to `now`. Any sample
 // that was left out of the deque makes no difference.
 pub spec fn Targets.follows(self, audio: Recording) -> Bool {
-  audio.ceiling == @ceiling
-    and audio.window == @length
-    and audio.release == @release.time
+  @has_settings_of(audio)
     and unity - Int(@cut) == audio.target(@now.at - 1)
     and unity - Int(@floor) == allowed_by_front(@peaks.queue, @ceiling)
     and are_levels(@peaks.queue, audio)
@@ -66,7 +68,10 @@ pub fn Targets.new(ceiling: Level, length: Size, release_time: Int) -> Targets {
 }
 
 // Forgets the audio so far, and so sets the same targets as a new one from here on.
-pub fn Targets.restart(edit self) {
+pub fn Targets.restart(edit self, clip: ProofOnly<Recording>) {
+  proved require @has_settings_of(clip)
+  claim @follows(clip) and @now.at == 0
+
   @peaks.clear()
   (@tick, @floor, @cut) = (0, 0, 0)
   @now = proof_only(Place { at: 0 })

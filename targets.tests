@@ -30,8 +30,7 @@ test "a restart forgets both the window's peaks and the release" {
     _ = used.step(sample, proof_only(recording_of(earlier, 1000, 4, 4)))
   }
 
-  used.restart()
-
   audio: ProofOnly<Recording> = proof_only(recording_of(clip, 1000, 4, 4))
+  used.restart(audio)
   for sample in clip { expect used.step(sample, audio) == fresh.step(sample, audio) }
 }

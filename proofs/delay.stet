@@ -8,6 +8,13 @@ pub proof fn Delay.follows_silence(self, audio: Recording) {
 pub proof fn Delay.follows_longer(self, audio: Recording, longer: Recording) {
   require @follows(audio), audio.leads_to(longer), @now.at <= audio.samples.size
   claim @follows(longer)
+
+  model.same_total(audio, longer, @now.at - @length, @now.at)
+  prove every at in @now.at - @length..@now.at {
+    longer.joined_target(at) == audio.joined_target(at)
+  } by {
+    model.same_joined_target(audio, longer, at)
+  }
 }
 
 proof fn mean_is_gain(audio: Recording, at: Int, mean: Int) {

@@ -1,0 +1,135 @@
+part of model
+
+pub proof fn clip_at(audio: Recording, start: Int, at: Int) {
+  require 0 <= start <= at
+  claim audio.clip_from(start).level(at - start) == audio.level(at)
+  claim audio.clip_from(start).sample(at - start) == audio.sample(at)
+}
+
+proof fn clip_is_quiet(audio: Recording, start: Int, from: Int, to: Int) {
+  require start >= 0, audio.is_quiet(from, to)
+  claim audio.clip_from(start).is_quiet(from - start, to - start)
+
+  prove every at in from - start..to - start {
+    audio.clip_from(start).level(at) <= audio.ceiling
+  } by {
+    if at >= 0 { clip_at(audio, start, start + at) }
+  }
+}
+
+pub proof fn same_clip(audio: Recording, earlier: Int, at: Int) {
+  require audio.clip_start(at) <= earlier <= at
+  claim audio.clip_start(earlier) == audio.clip_start(at)
+  decreases at - earlier
+
+  if earlier < at { same_clip(audio, earlier, at - 1) }
+}
+
+pub proof fn in_last_clip(audio: Recording, at: Int) {
+  require audio.last_join() <= at <= audio.samples.size
+  claim audio.last_clip().level(at - audio.last_join()) == audio.level(at)
+  claim audio.last_clip().target(at - audio.last_join()) == audio.joined_target(at)
+
+  same_clip(audio, at, audio.samples.size)
+  clip_at(audio, audio.last_join(), at)
+}
+
+proof fn same_clip_start(audio: Recording, longer: Recording, at: Int) {
+  require audio.leads_to(longer), at < audio.samples.size or audio.joins == longer.joins
+  claim longer.clip_start(at) == audio.clip_start(at)
+  decreases at
+
+  if at > 0 { same_clip_start(audio, longer, at - 1) }
+}
+
+proof fn clip_leads_to(audio: Recording, longer: Recording, start: Int) {
+  require audio.leads_to(longer), 0 <= start <= audio.samples.size
+  claim audio.clip_from(start).leads_to(longer.clip_from(start))
+}
+
+// With no new join, more audio only makes the last clip longer.
+pub proof fn last_clip_goes_on(audio: Recording, longer: Recording) {
+  require audio.leads_to(longer), audio.joins == longer.joins
+  require every join in audio.joins { join.at <= audio.samples.size }
+  claim longer.last_join() == audio.last_join() and audio.last_clip().leads_to(longer.last_clip())
+
+  same_clip(longer, audio.samples.size, longer.samples.size)
+  same_clip_start(audio, longer, audio.samples.size)
+  clip_leads_to(audio, longer, audio.last_join())
+}
+
+pub proof fn same_joined_target(audio: Recording, longer: Recording, at: Int) {
+  require audio.leads_to(longer), at < audio.samples.size
+  claim longer.joined_target(at) == audio.joined_target(at)
+
+  start = audio.clip_start(at)
+  same_clip_start(audio, longer, at)
+  clip_leads_to(audio, longer, start)
+  same_target(audio.clip_from(start), longer.clip_from(start), at - start)
+}
+
+pub proof fn same_way_down(audio: Recording, longer: Recording, from: Int, to: Int) {
+  require audio.leads_to(longer), to <= audio.samples.size
+  claim longer.way_down(from, to) == audio.way_down(from, to)
+  decreases to - from
+
+  if from < to { same_way_down(audio, longer, from + 1, to) }
+}
+
+proof fn safe_is_exact(sample: Int, gain: Int, ceiling: Int) {
+  require ceiling >= 1, 0 <= gain <= full
+  claim (gain <= safe(sample, ceiling)) == (-ceiling <= scaled(sample, gain) <= ceiling)
+}
+
+// The highest gain at `at` from which there's time to get down to the sample at `peak_at`.
+spec fn in_time_for(audio: Recording, at: Int, peak_at: Int) -> Int {
+  safe(audio.sample(peak_at), audio.ceiling) + (peak_at + audio.length - 1 - at) * audio.slope()
+}
+
+proof fn way_down_is_in_time(audio: Recording, from: Int, to: Int, peak_at: Int) {
+  require from <= peak_at < to
+  claim audio.way_down(from, to) <= in_time_for(audio, from + audio.length - 1, peak_at)
+  decreases peak_at - from
+
+  if from < peak_at { way_down_is_in_time(audio, from + 1, to, peak_at) }
+}
+
+proof fn total_splits(audio: Recording, from: Int, middle: Int, to: Int) {
+  require from <= middle <= to
+  claim audio.total(from, to) == audio.total(from, middle) + audio.total(middle, to)
+  decreases to - middle
+
+  if middle < to { total_splits(audio, from, middle, to - 1) }
+}
+
+// Each target that may be above `low` adds at most one slope to a mean.
+proof fn mean_is_near(total: Int, length: Int, others: Int, low: Int) {
+  require 0 <= others < length, low >= 0, 0 <= total <= others * full + (length - others) * low
+  claim total / length <= low + others * full.ceil_div(length)
+
+  mul_monotonic(full, full.ceil_div(length) * length, others)
+}
+
+// The gain can always get down in time for each sample in the delay, even if a join comes next.
+proof fn gets_down_in_time(audio: Recording, at: Int, peak_at: Int) {
+  require audio.has_own_levels(), at >= 0, at - audio.length < peak_at <= at
+  claim audio.ramped_gain(at) <= in_time_for(audio, at, peak_at)
+
+  (from, start, low) = (at + 1 - audio.length, audio.clip_start(at), audio.allowed_by(peak_at))
+  if peak_at < start {
+    way_down_is_in_time(audio, from, start, peak_at)
+  } else {
+    // The sample has been in the window for each target since it came in.
+    prove every later in peak_at..at + 1 { audio.joined_target(later) <= low } by {
+      same_clip(audio, later, at)
+      clip_at(audio, start, peak_at)
+      target_is_allowed(audio.clip_from(start), peak_at - start, later - start)
+    }
+
+    total_is_between(audio, peak_at, at + 1, 0, low)
+    total_splits(audio, from, peak_at, at + 1)
+    mean_is_near(audio.total(from, at + 1), audio.length, peak_at - from, low)
+    allowed_gain_is_safe(audio.sample(peak_at), low, audio.ceiling)
+    safe_is_exact(audio.sample(peak_at), low, audio.ceiling)
+  }
+}

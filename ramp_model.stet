@@ -1,0 +1,84 @@
+// The model's last step, which only a join calls for: the gain goes below the mean where that would
+// leave the end of a clip over the ceiling.
+
+part of model
+
+// The largest gain that leaves a sample within the ceiling once it's rounded.
+pub spec fn safe(sample: Int, ceiling: Int) -> Int {
+  opaque
+
+  require ceiling >= 1
+  claim 0 <= result <= full
+  claim if sample.abs() <= ceiling { result == full }
+
+  if sample.abs() <= ceiling { return full }
+  limit = ceiling * full + full / 2
+  if sample > 0 { (limit - 1) / sample } else { limit / -sample }
+}
+
+// The most that the gain may move from one sample to the next.
+pub spec fn Recording.slope(self) -> Int {
+  claim 1 <= result <= full
+
+  full.ceil_div(@length)
+}
+
+// The highest gain for the sample at `from` that can get down in time for each one up to `to`.
+pub spec fn Recording.way_down(self, from: Int, to: Int) -> Int {
+  opaque
+
+  claim 0 <= result <= full
+  claim if from >= to or to <= 0 { result == full }
+  decreases to - from
+
+  if from >= to { return full }
+  min(safe(@sample(from), @ceiling), @way_down(from + 1, to) + @slope())
+}
+
+// The mean, unless the gain is on its way down to a sample of an earlier clip, or back up from one.
+pub spec fn Recording.ramped_gain(self, at: Int) -> Int {
+  opaque
+
+  claim 0 <= result <= @gain(at)
+  decreases at + 1
+
+  if at < 0 { return @gain(at) }
+  down = @way_down(at + 1 - @length, @clip_start(at))
+  min(@gain(at), min(down, @ramped_gain(at - 1) + @slope()))
+}
+
+pub spec fn Recording.ramped_output(self, at: Int) -> Int { scaled(@delayed(at), @ramped_gain(at)) }
+
+// No sample comes out louder than the ceiling.
+pub proof fn stays_under_ceiling(audio: Recording, at: Int) {
+  require audio.has_own_levels(), at >= 0
+  claim -audio.ceiling <= audio.ramped_output(at) <= audio.ceiling
+
+  gets_down_in_time(audio, at, at + 1 - audio.length)
+  safe_is_exact(audio.delayed(at), audio.ramped_gain(at), audio.ceiling)
+}
+
+// With no join, the gain is just the mean.
+pub proof fn needs_no_ramp(audio: Recording, at: Int) {
+  require audio.joins.size == 0
+  claim audio.ramped_gain(at) == audio.gain(at)
+  decreases at + 1
+
+  if at >= 0 { needs_no_ramp(audio, at - 1) }
+  never_jumps(audio, at)
+}
+
+// What has come out doesn't depend on later audio, or on later joins.
+pub proof fn ramp_ignores_the_future(audio: Recording, longer: Recording, at: Int) {
+  require audio.leads_to(longer), at < audio.samples.size
+  claim longer.gain(at) == audio.gain(at) and longer.ramped_gain(at) == audio.ramped_gain(at)
+  claim longer.ramped_output(at) == audio.ramped_output(at)
+  decreases at + 1
+
+  same_total(audio, longer, at + 1 - audio.length, at + 1)
+  if at >= 0 {
+    ramp_ignores_the_future(audio, longer, at - 1)
+    same_clip_start(audio, longer, at)
+    same_way_down(audio, longer, at + 1 - audio.length, audio.clip_start(at))
+  }
+}
