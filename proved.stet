@@ -94,6 +94,98 @@ spec fn is_far_from_peaks(input: [i32], at: Int, settings: Settings) -> Bool {
   }
 }
 
+// A limiter's output only depends on its settings, the samples so far and where the joins were. So
+// how the earlier clips were cut into blocks makes no difference to the later ones either.
+pub fn earlier_blocks_make_no_difference(one: Limiter, other: Limiter, audio: [i32]) -> Bool {
+  claim if one.settings == other.settings
+      and one.heard == other.heard
+      and one.joins == other.joins {
+    result
+  }
+
+  var first = copy one, second = copy other, from_first = copy audio, from_second = copy audio
+  first.process(edit from_first)
+  second.process(edit from_second)
+  from_first == from_second
+}
+
+// What comes of the next block, whatever clips and joins came before it.
+pub fn process_after_joins(edit limiter: Limiter, edit block: [i32]) {
+  spec settings = old limiter.settings
+  spec start = old limiter.heard.size
+  spec delay = settings.look_ahead
+  spec all = recording(old limiter.heard + old block, old limiter.joins, settings)
+
+  // No sample is dropped or added. Each is scaled by a gain that never turns it up, and never
+  // jumps.
+  claim every k in 0..block.size {
+    (gain, before) = (all.ramped_gain(start + k), all.ramped_gain(start + k - 1))
+    block[k] == model.scaled(all.sample(start + k - delay), gain)
+      and 0 <= gain <= model.full
+      and (gain - before).abs() <= model.full.ceil_div(delay + 1)
+  } by {
+    model.ramp_never_jumps(all, start + k)
+  }
+
+  // That gain is the mean, unless the mean would leave a sample nearby over the ceiling.
+  claim every k in 0..block.size {
+    if all.is_mean_safe_near(start + k) { block[k] == all.output(start + k) }
+  } by {
+    if all.is_mean_safe_near(start + k) { model.only_ramps_when_needed(all, start + k) }
+  }
+
+  // One that's far from any peak comes out untouched.
+  claim every k in 0..block.size {
+    if is_far_from_peaks(all.samples, start + k - delay, settings) {
+      block[k] == all.sample(start + k - delay)
+    }
+  } by {
+    if is_far_from_peaks(all.samples, start + k - delay, settings) {
+      model.recovers(all, start + k)
+      model.ramp_is_near_a_peak(all, start + k)
+    }
+  }
+
+  limiter.process(edit block)
+}
+
+// A clip comes out after a join just as it does from a new limiter. Its first `look_ahead` samples
+// may not, but only if a peak was still in the delay at the join.
+pub fn joined_and_alone(limiter: Limiter, clip: [i32]) -> (List<i32>, List<i32>) {
+  spec settings = limiter.settings
+  spec join = limiter.heard.size
+  spec delay = settings.look_ahead
+  spec ends_quietly = every at in max(join - delay, 0)..join {
+    limiter.heard[at].abs() <= settings.ceiling
+  }
+
+  claim result.0.size == clip.size and result.1.size == clip.size
+  claim every k in delay..clip.size {
+    if ends_quietly or k >= 2 * delay { result.0[k] == result.1[k] }
+  }
+
+  var used = copy limiter, joined = copy clip
+  used.join()
+  used.process(edit joined)
+
+  var fresh = Limiter(limiter.settings), alone = copy clip
+  fresh.process(edit alone)
+
+  spec (all, own) = (recording(used.heard, used.joins, settings), recording(clip, [], settings))
+  proof model.last_clip_goes_on(recording(limiter.heard, used.joins, settings), all)
+  prove all.last_join() == join
+  prove all.last_clip() == own
+  prove every k in delay..clip.size {
+    if ends_quietly or k >= 2 * delay { joined[k] == alone[k] }
+  } by {
+    model.total_in_last_clip(all, join + k - delay, join + k + 1)
+    model.needs_no_ramp(own, k)
+    if ends_quietly or k >= 2 * delay { model.ramp_is_near_a_peak(all, join + k) }
+  }
+
+  (joined, alone)
+}
+
 // What comes of processing an episode and then draining it.
 pub fn delivered(input: [i32], settings: DeliverySettings) -> List<i32> {
   spec audio = episode_of(input, settings)

@@ -49,6 +49,11 @@ pub spec fn Recording.ramped_gain(self, at: Int) -> Int {
 
 pub spec fn Recording.ramped_output(self, at: Int) -> Int { scaled(@delayed(at), @ramped_gain(at)) }
 
+// Whether the mean alone keeps every sample within the ceiling, for a look-ahead on either side.
+pub spec fn Recording.is_mean_safe_near(self, at: Int) -> Bool {
+  every near in at + 1 - @length..at + @length { -@ceiling <= @output(near) <= @ceiling }
+}
+
 // No sample comes out louder than the ceiling.
 pub proof fn stays_under_ceiling(audio: Recording, at: Int) {
   require audio.has_own_levels(), at >= 0
@@ -66,6 +71,38 @@ pub proof fn needs_no_ramp(audio: Recording, at: Int) {
 
   if at >= 0 { needs_no_ramp(audio, at - 1) }
   never_jumps(audio, at)
+}
+
+// Nor does a join call for a ramp, unless the mean would leave a sample over the ceiling. Then the
+// ramp only reaches a look-ahead to either side of that sample.
+pub proof fn only_ramps_when_needed(audio: Recording, at: Int) {
+  require audio.is_mean_safe_near(at)
+  claim audio.ramped_gain(at) == audio.gain(at)
+
+  if audio.ramped_gain(at) < audio.gain(at) {
+    peak_at = cause(audio, at)
+    cause_sets_ramp(audio, at)
+    if (peak_at - at).abs() >= audio.length {
+      mul_monotonic(audio.length, (peak_at - at).abs(), audio.slope())
+    } else {
+      // The mean is low enough there, and can't have moved any faster than the ramp.
+      safe_is_exact(audio.delayed(peak_at), audio.gain(peak_at), audio.ceiling)
+      gain_drifts(audio, min(at, peak_at), max(at, peak_at), full)
+    }
+  }
+}
+
+// A ramp moves the gain no faster than the mean can.
+pub proof fn ramp_never_jumps(audio: Recording, at: Int) {
+  require audio.has_own_levels()
+  claim (audio.ramped_gain(at) - audio.ramped_gain(at - 1)).abs() <= full.ceil_div(audio.length)
+
+  (from, start) = (at + 1 - audio.length, audio.clip_start(at))
+  never_jumps(audio, at)
+  if audio.way_down(from, start) < full {
+    steepest_sets_way_down(audio, from, start)
+    gets_down_in_time(audio, at - 1, steepest(audio, from, start))
+  }
 }
 
 // What has come out doesn't depend on later audio, or on later joins.

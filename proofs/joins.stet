@@ -133,3 +133,89 @@ proof fn gets_down_in_time(audio: Recording, at: Int, peak_at: Int) {
     safe_is_exact(audio.sample(peak_at), low, audio.ceiling)
   }
 }
+
+// The sample that the way down leads to.
+spec fn steepest(audio: Recording, from: Int, to: Int) -> Int {
+  decreases to - from
+
+  if from >= to or audio.way_down(from, to) == safe(audio.sample(from), audio.ceiling) {
+    return from
+  }
+
+  steepest(audio, from + 1, to)
+}
+
+proof fn steepest_sets_way_down(audio: Recording, from: Int, to: Int) {
+  require audio.way_down(from, to) < full
+  claim from <= steepest(audio, from, to) < to
+  claim audio.way_down(from, to)
+    == in_time_for(audio, from + audio.length - 1, steepest(audio, from, to))
+  decreases to - from
+
+  if audio.way_down(from + 1, to) < full { steepest_sets_way_down(audio, from + 1, to) }
+}
+
+// When the sample leaves that a ramp is going down to, or coming back up from.
+spec fn cause(audio: Recording, at: Int) -> Int {
+  decreases at + 1
+
+  (from, start) = (at + 1 - audio.length, audio.clip_start(at))
+  if at >= 0 and audio.ramped_gain(at) != audio.way_down(from, start) {
+    return cause(audio, at - 1)
+  }
+
+  steepest(audio, from, start) + audio.length - 1
+}
+
+// That sample is from an earlier clip, and the gain is no lower than a straight ramp to it or from
+// it.
+proof fn cause_sets_ramp(audio: Recording, at: Int) {
+  spec peak_at = cause(audio, at)
+
+  require audio.ramped_gain(at) < audio.gain(at)
+
+  claim peak_at + 1 - audio.length < audio.clip_start(at)
+  claim audio.ramped_gain(at)
+    >= safe(audio.delayed(peak_at), audio.ceiling) + (peak_at - at).abs() * audio.slope()
+
+  decreases at + 1
+
+  (from, start) = (at + 1 - audio.length, audio.clip_start(at))
+  if audio.ramped_gain(at) == audio.way_down(from, start) {
+    steepest_sets_way_down(audio, from, start)
+  } else {
+    never_jumps(audio, at)
+    cause_sets_ramp(audio, at - 1)
+  }
+}
+
+// There's no ramp unless an earlier clip has a peak within a look-ahead of the sample that leaves.
+pub proof fn ramp_is_near_a_peak(audio: Recording, at: Int) {
+  require every near in at + 2 - 2 * audio.length..audio.clip_start(at) {
+    audio.sample(near).abs() <= audio.ceiling
+  }
+
+  claim audio.ramped_gain(at) == audio.gain(at)
+
+  if audio.ramped_gain(at) < audio.gain(at) {
+    cause_sets_ramp(audio, at)
+    distance = (cause(audio, at) - at).abs()
+    if distance >= audio.length { mul_monotonic(audio.length, distance, audio.slope()) }
+  }
+}
+
+// Once its targets are all from the last clip, a sum is what that clip would have by itself.
+pub proof fn total_in_last_clip(audio: Recording, from: Int, to: Int) {
+  spec join = audio.last_join()
+
+  require join <= from <= to <= audio.samples.size
+
+  claim audio.total(from, to) == audio.last_clip().total(from - join, to - join)
+
+  decreases to - from
+
+  if from < to {
+    total_in_last_clip(audio, from, to - 1)
+    in_last_clip(audio, to - 1)
+  }
+}
