@@ -182,7 +182,6 @@ pub proof fn leaves_quiet_audio(audio: Recording, at: Int) {
 
   prove every earlier in at + 1 - audio.length..at + 1 { audio.joined_target(earlier) == full } by {
     start = audio.clip_start(earlier)
-    clip_is_quiet(audio, start, start, earlier + 1)
     quiet_target_is_full(audio.clip_from(start), earlier - start)
   }
 }
@@ -198,7 +197,6 @@ pub proof fn recovers(audio: Recording, at: Int) {
 
   prove every earlier in at - look_ahead..at + 1 { audio.joined_target(earlier) == full } by {
     (start, calm) = (audio.clip_start(earlier), earlier - 22 * audio.release)
-    clip_is_quiet(audio, start, calm + 2 - audio.window, earlier + 1)
     cut_after_releases(audio.clip_from(start), calm - start, 22)
   }
 }

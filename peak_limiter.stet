@@ -166,7 +166,6 @@ pub fn Limiter.join(edit self) {
   before: ProofOnly<Recording> = proof_only(recording(@heard, @joins, @settings))
   @joins = proof_only(@joins + [Place { at: @heard.size }])
   audio: ProofOnly<Recording> = proof_only(recording(@heard, @joins, @settings))
-  prove audio.last_join() == @heard.size
   proof @stages.delay.follows_longer(before, audio)
   @stages.targets.restart(proof_only(audio.last_clip()))
   @stages.ramp.plan(@stages.delay, before, audio)
@@ -232,6 +231,8 @@ fn Stages.process_after_join(edit self, edit block: [i32], audio: ProofOnly<Reco
   var at: Size = 0
   while at < block.size and @ramp.is_active() {
     invariant at <= block.size and @follows(audio, start + at) and is_input(block, audio, start, at)
+
+    // The ramp keeps pace, and the samples so far are the model's.
     invariant @ramp.follows(audio, start + at) and is_ramped_output(block, audio, start, at)
 
     proof model.in_last_clip(audio, start + at)

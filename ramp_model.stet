@@ -82,9 +82,7 @@ pub proof fn only_ramps_when_needed(audio: Recording, at: Int) {
   if audio.ramped_gain(at) < audio.gain(at) {
     peak_at = cause(audio, at)
     cause_sets_ramp(audio, at)
-    if (peak_at - at).abs() >= audio.length {
-      mul_monotonic(audio.length, (peak_at - at).abs(), audio.slope())
-    } else {
+    if (peak_at - at).abs() < audio.length {
       // The mean is low enough there, and can't have moved any faster than the ramp.
       safe_is_exact(audio.delayed(peak_at), audio.gain(peak_at), audio.ceiling)
       gain_drifts(audio, min(at, peak_at), max(at, peak_at), full)
@@ -115,7 +113,6 @@ pub proof fn ramp_ignores_the_future(audio: Recording, longer: Recording, at: In
   same_total(audio, longer, at + 1 - audio.length, at + 1)
   if at >= 0 {
     ramp_ignores_the_future(audio, longer, at - 1)
-    same_clip_start(audio, longer, at)
     same_way_down(audio, longer, at + 1 - audio.length, audio.clip_start(at))
   }
 }

@@ -1,20 +1,11 @@
+// Why a join keeps the ceiling, and why its ramp is no deeper than it has to be.
+
 part of model
 
 pub proof fn clip_at(audio: Recording, start: Int, at: Int) {
   require 0 <= start <= at
   claim audio.clip_from(start).level(at - start) == audio.level(at)
   claim audio.clip_from(start).sample(at - start) == audio.sample(at)
-}
-
-proof fn clip_is_quiet(audio: Recording, start: Int, from: Int, to: Int) {
-  require start >= 0, audio.is_quiet(from, to)
-  claim audio.clip_from(start).is_quiet(from - start, to - start)
-
-  prove every at in from - start..to - start {
-    audio.clip_from(start).level(at) <= audio.ceiling
-  } by {
-    if at >= 0 { clip_at(audio, start, start + at) }
-  }
 }
 
 pub proof fn same_clip(audio: Recording, earlier: Int, at: Int) {
@@ -31,20 +22,6 @@ pub proof fn in_last_clip(audio: Recording, at: Int) {
   claim audio.last_clip().target(at - audio.last_join()) == audio.joined_target(at)
 
   same_clip(audio, at, audio.samples.size)
-  clip_at(audio, audio.last_join(), at)
-}
-
-proof fn same_clip_start(audio: Recording, longer: Recording, at: Int) {
-  require audio.leads_to(longer), at < audio.samples.size or audio.joins == longer.joins
-  claim longer.clip_start(at) == audio.clip_start(at)
-  decreases at
-
-  if at > 0 { same_clip_start(audio, longer, at - 1) }
-}
-
-proof fn clip_leads_to(audio: Recording, longer: Recording, start: Int) {
-  require audio.leads_to(longer), 0 <= start <= audio.samples.size
-  claim audio.clip_from(start).leads_to(longer.clip_from(start))
 }
 
 // With no new join, more audio only makes the last clip longer.
@@ -54,8 +31,6 @@ pub proof fn last_clip_goes_on(audio: Recording, longer: Recording) {
   claim longer.last_join() == audio.last_join() and audio.last_clip().leads_to(longer.last_clip())
 
   same_clip(longer, audio.samples.size, longer.samples.size)
-  same_clip_start(audio, longer, audio.samples.size)
-  clip_leads_to(audio, longer, audio.last_join())
 }
 
 pub proof fn same_joined_target(audio: Recording, longer: Recording, at: Int) {
@@ -63,8 +38,6 @@ pub proof fn same_joined_target(audio: Recording, longer: Recording, at: Int) {
   claim longer.joined_target(at) == audio.joined_target(at)
 
   start = audio.clip_start(at)
-  same_clip_start(audio, longer, at)
-  clip_leads_to(audio, longer, start)
   same_target(audio.clip_from(start), longer.clip_from(start), at - start)
 }
 
@@ -94,14 +67,6 @@ proof fn way_down_is_in_time(audio: Recording, from: Int, to: Int, peak_at: Int)
   if from < peak_at { way_down_is_in_time(audio, from + 1, to, peak_at) }
 }
 
-proof fn total_splits(audio: Recording, from: Int, middle: Int, to: Int) {
-  require from <= middle <= to
-  claim audio.total(from, to) == audio.total(from, middle) + audio.total(middle, to)
-  decreases to - middle
-
-  if middle < to { total_splits(audio, from, middle, to - 1) }
-}
-
 // Each target that may be above `low` adds at most one slope to a mean.
 proof fn mean_is_near(total: Int, length: Int, others: Int, low: Int) {
   require 0 <= others < length, low >= 0, 0 <= total <= others * full + (length - others) * low
@@ -123,13 +88,10 @@ proof fn gets_down_in_time(audio: Recording, at: Int, peak_at: Int) {
     prove every later in peak_at..at + 1 { audio.joined_target(later) <= low } by {
       same_clip(audio, later, at)
       clip_at(audio, start, peak_at)
-      target_is_allowed(audio.clip_from(start), peak_at - start, later - start)
     }
 
     total_is_between(audio, peak_at, at + 1, 0, low)
-    total_splits(audio, from, peak_at, at + 1)
     mean_is_near(audio.total(from, at + 1), audio.length, peak_at - from, low)
-    allowed_gain_is_safe(audio.sample(peak_at), low, audio.ceiling)
     safe_is_exact(audio.sample(peak_at), low, audio.ceiling)
   }
 }
@@ -197,11 +159,7 @@ pub proof fn ramp_is_near_a_peak(audio: Recording, at: Int) {
 
   claim audio.ramped_gain(at) == audio.gain(at)
 
-  if audio.ramped_gain(at) < audio.gain(at) {
-    cause_sets_ramp(audio, at)
-    distance = (cause(audio, at) - at).abs()
-    if distance >= audio.length { mul_monotonic(audio.length, distance, audio.slope()) }
-  }
+  if audio.ramped_gain(at) < audio.gain(at) { cause_sets_ramp(audio, at) }
 }
 
 // Once its targets are all from the last clip, a sum is what that clip would have by itself.

@@ -22,11 +22,6 @@ pub proof fn total_slides(audio: Recording, from: Int, to: Int) {
   if from < to { total_slides(audio, from, to - 1) }
 }
 
-proof fn allowed_gain_is_safe(sample: Int, gain: Int, ceiling: Int) {
-  require ceiling >= 1, 0 <= gain <= allowed(sample.abs(), ceiling)
-  claim -ceiling <= scaled(sample, gain) <= ceiling
-}
-
 pub proof fn scaling_turns_down(sample: Int, gain: Int) {
   require 0 <= gain <= full
   claim min(sample, 0) <= scaled(sample, gain) <= max(sample, 0)
@@ -115,21 +110,12 @@ proof fn cut_after_releases(audio: Recording, start: Int, releases: Int) {
   }
 }
 
-proof fn same_allowed(audio: Recording, longer: Recording, from: Int, to: Int) {
-  require audio.leads_to(longer), to <= audio.samples.size
-  claim longer.allowed_by_all(from, to) == audio.allowed_by_all(from, to)
-  decreases to - from
-
-  if from < to { same_allowed(audio, longer, from, to - 1) }
-}
-
 pub proof fn same_target(audio: Recording, longer: Recording, at: Int) {
   require audio.leads_to(longer), at < audio.samples.size
   claim longer.target(at) == audio.target(at)
   decreases at + 1
 
   if at >= 0 { same_target(audio, longer, at - 1) }
-  same_allowed(audio, longer, at + 1 - audio.window, at + 1)
 }
 
 pub proof fn same_total(audio: Recording, longer: Recording, from: Int, to: Int) {

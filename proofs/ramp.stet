@@ -5,13 +5,7 @@ pub proof fn Ramp.follows_longer(self, audio: Recording, longer: Recording) {
   require longer.last_join() == audio.last_join()
   claim @follows(longer, audio.samples.size)
 
-  join = audio.last_join()
   model.ramp_ignores_the_future(audio, longer, audio.samples.size - 1)
-  prove every age in 0..@waiting {
-    unity - Int(@cuts[age]) == longer.way_down(join - 1 - age, join)
-  } by {
-    model.same_way_down(audio, longer, join - 1 - age, join)
-  }
 }
 
 // A ramp that's over needs no more steps.
@@ -25,6 +19,5 @@ pub proof fn Ramp.stays_over(self, audio: Recording, from: Int, to: Int) {
     @stays_over(audio, from, to - 1)
     model.same_clip(audio, to - 1, audio.samples.size)
     model.never_jumps(audio, to - 1)
-    prove audio.ramped_gain(to - 1) == audio.gain(to - 1)
   }
 }
