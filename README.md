@@ -39,7 +39,7 @@ past its full scale first, and the ceiling brings it back within range.
 | Setting | Range | What it does |
 |-|-|-|
 | `ceiling` | 1 to 2^31 - 1 | Every output sample is between `-ceiling` and `ceiling`. |
-| `look_ahead` | 0 to 2^31 - 1 samples | The delay, and how long the gain has to ease down. Each sample of it takes 24 bytes. With 0, the gain drops at once. |
+| `look_ahead` | 0 to 2^31 - 1 samples | The delay, and how long the gain has to ease down. Each sample of it takes 28 bytes, 4 of which only a join uses. With 0, the gain drops at once. |
 | `release` | 1 sample or more | How long the gain takes to get 63% of the way back after a peak. Easing adds up to `look_ahead` more. |
 
 A setting that's out of range panics. To check one that a user typed, call `Ceiling.of(n)`,
@@ -55,6 +55,44 @@ most `look_ahead + 22 * release` samples after the last peak, the audio is untou
 
 Gains have 31 bits. So a peak above 2^30 can land 1 under the ceiling. Each rise is rounded up, so
 recovery is quicker than `release` says if that's many minutes, or a peak barely passes the ceiling.
+
+### Joining clips
+When clips run back to back, a thump late in one would duck the start of the next. So call `join`
+between any two blocks, to say that the next sample starts a new clip.
+
+```stet
+import audio/peak_limiter { Limiter, Settings }
+
+fn main() {
+  var limiter = Limiter(Settings { ceiling: 1000, look_ahead: 3, release: 4 })
+  var clips: List<List<i32>> = [[4000, 800, 800, 800, 800, 800], [800, 800, 800, 800]]
+  var track = List<i32>()
+  for edit clip in clips {
+    limiter.join()
+    limiter.process(edit clip)
+    track.extend(clip)
+  }
+
+  // The delay runs on across a join, so drain and trim just once.
+  var tail = List.filled(limiter.settings.look_ahead, i32(0))
+  limiter.drain(edit tail)
+  track.extend(tail)
+  track.remove_range(0, tail.size)
+
+  // With no join, the second clip would be 627, 670, 703, 727.
+  Console.print("{track}")  // [1000, 238, 303, 453, 603, 716, 800, 800, 800, 800]
+}
+```
+
+From a join on, each target is the one that a new limiter would set. Each sample is still scaled by
+the mean of the last `look_ahead + 1` targets, whichever side of the join they were set on. A clip
+may have any length. A join before any audio does nothing, and two at one place are the same as one.
+
+There's one exception, which keeps the ceiling. The new targets know nothing of a peak in the
+`look_ahead` samples before the join, so their mean may leave it too loud. Only then, the gain ramps
+down to that peak and back up, by 1/(`look_ahead` + 1) a sample. That can turn down the first
+`look_ahead` samples after the join, and no more. If the first clip above were 800, 800, 800, 4000,
+the track would be 650, 600, 400, 1000, 400, 600, 800, 800.
 
 ## Delivering an episode
 `Limiter` only looks at one channel's samples, and the wave between them can go 3 dB higher, or
@@ -161,7 +199,10 @@ test/twenty_minutes.sh tries other windows, and harder audio:
 - The cost is amortised: one `push` may go through a batch, and a peak that ends a long falling run
   evicts up to a whole window in one call.
 - A `SlidingMax` allocates 16 bytes for each value that it covers, and up to 32 KB for its batch. A
-  limiter with a 5 ms look-ahead takes about 8 KB.
+  limiter with a 5 ms look-ahead takes about 9 KB.
+- A join takes time in proportion to the look-ahead, and up to twice that many samples after it go
+  one at a time. test/joins.sh has a join every 5 s. Its speech takes about 0.2 s with a 5 ms
+  look-ahead, and 1.5 s with one of 10 s.
 
 test/delivery.sh limits twenty minutes of stereo, a sample at a time. Speech takes about 3.5 s, loud
 noise 5 s, and metering either 2.5 s. Each frame of a delivery limiter's look-ahead takes 16 bytes,
@@ -172,23 +213,28 @@ the busiest code, take it again with
 `stet build bench/episodes.stet --for-package --profile -- tmp/episodes`, which takes some minutes.
 
 ## What's proved, and what's tested
-These are proved of `SlidingMax` and `Limiter`, for all audio and all settings:
+These are proved of `SlidingMax` and `Limiter`, for all audio, all settings and any joins:
 - `push` returns what a scan of the window would find, including with ties, a full ring or a tick
   that wraps. The deque stays in order, and a batch leaves the same candidates as its values would
   one at a time.
 - No sample that `process` or `drain` gives back exceeds the ceiling.
-- Those samples are exactly the ones that model.stet describes, whether they were worked out singly
-  or 64 at a time. The model is "The limiter" above, and shares no code with the real one.
-- The output is the same however the audio is cut into blocks, and draining is the same as
-  processing silence.
-- Processing a recording and then draining it loses nothing. Each sample comes out `look_ahead`
-  late, and is never turned up or flipped.
+- Those samples are exactly the ones that model.stet and ramp_model.stet describe, whether they were
+  worked out singly or 64 at a time. The model is "The limiter" above, and shares no code with the
+  real one.
+- With the joins at the same samples, the output is the same however the audio is cut into blocks.
+  Draining is the same as processing silence.
+- Processing a recording and then draining it loses nothing, and a join neither drops a sample nor
+  adds one. Each sample comes out `look_ahead` late, and is never turned up or flipped.
+- A sample is scaled by just the mean, unless the mean would leave it, or one within `look_ahead` of
+  it, over the ceiling. With no join, it's always just the mean.
+- Until the next join, a clip comes out as it would from a new limiter. Its first `look_ahead`
+  samples may not, but only if one of the `look_ahead` before the join passes the ceiling.
 - A sample comes out untouched if nothing passes the ceiling in the `look_ahead` samples after it,
   at it, or in the `look_ahead + 22 * release` before it.
 - The gain moves by at most 1/(`look_ahead` + 1) from one sample to the next, rounded up to the
   gain's 31 bits. That's before the scaled sample is rounded.
-- `push`, `process` and `drain` always finish, and nothing in the package panics. A few tests of
-  that are still made at run time, but they're proved never to fail.
+- `push`, `process`, `join` and `drain` always finish, and nothing in the package panics. A few
+  tests of that are still made at run time, but they're proved never to fail.
 - The limiter's window covers `look_ahead + 1` samples, and its delay's rings have at most 191 slots
   more than that.
 - A look-ahead of up to eight hours at 48 kHz isn't too long to go 64 samples at a time.
@@ -216,24 +262,25 @@ These are proved of the meter and the delivery limiter, also for all audio and a
 All the proofs take it that there's enough memory for setup, and that the settings are in range,
 which is checked where a caller makes them.
 
-Checked by the compiler, for native builds: no `push`, `process` or `drain` allocates or frees
-memory. The system may still wait to supply a page of a long ring until it's first used.
+Checked by the compiler, for native builds: no `push`, `process`, `join` or `drain` allocates or
+frees memory. The system may still wait to supply a page of a long ring until it's first used.
 
 Only tested:
 - The time for each sample. Twenty minutes take seconds, and a window of two million takes at most 4
   times as long as one of 250, on speech, noise, a falling run and a sawtooth. That goes for the
-  delivery limiter too.
-- The loudest sample is turned down no more than it needs, or 1 more if it's above 2^30.
-- The gain only falls ahead of a lone peak and only rises after it, and it's 63% of the way back
-  after `release + look_ahead` samples. A delivery limiter may take 22 frames more.
+  delivery limiter too. With joins, it's only tested that twenty minutes take seconds.
+- With no join, the loudest sample is turned down no more than it needs, or 1 more if it's above
+  2^30.
+- With no join, the gain only falls ahead of a lone peak and only rises after it, and it's 63% of
+  the way back after `release + look_ahead` samples. A delivery limiter may take 22 frames more.
 - A delivery limiter's settings are refused if they're out of range.
 - The built vector code gives what single steps do, on twenty minutes of audio. The proofs are of
   the source.
 
 The tests also compare the output with a plain version (plain.tests), for look-aheads from 0 to a
 million, and the maximum with a scan. The meter and the delivery limiter have plain versions too,
-which are compared for look-aheads from 48 to 175.
+which are compared for look-aheads from 48 to 175. Joins are compared for those from 0 to 99.
 
-A caller's own proofs can use the claims on `push`, `process` and `drain`. Those speak of
-the fields `pushed` and `heard`, which list all the input so far. They only exist in proofs, and
-take no memory.
+A caller's own proofs can use the claims on `push`, `process`, `join` and `drain`. Those speak of
+the fields `pushed`, `heard` and `joins`, which list all the input so far. They only exist in
+proofs, and take no memory.
