@@ -227,8 +227,9 @@ These are proved of `SlidingMax` and `Limiter`, for all audio, all settings and 
   adds one. Each sample comes out `look_ahead` late, and is never turned up or flipped.
 - A sample is scaled by just the mean, unless the mean would leave it, or one within `look_ahead` of
   it, over the ceiling. With no join, it's always just the mean.
-- Until the next join, a clip comes out as it would from a new limiter. Its first `look_ahead`
-  samples may not, but only if one of the `look_ahead` before the join passes the ceiling.
+- As much of a clip as leaves before the next join comes out as it would from a new limiter. Its
+  first `look_ahead` samples may not, but only if one of the `look_ahead` before the join passes the
+  ceiling.
 - A sample comes out untouched if nothing passes the ceiling in the `look_ahead` samples after it,
   at it, or in the `look_ahead + 22 * release` before it.
 - The gain moves by at most 1/(`look_ahead` + 1) from one sample to the next, rounded up to the
