@@ -213,55 +213,59 @@ the busiest code, take it again with
 `stet build bench/episodes.stet --for-package --profile -- tmp/episodes`, which takes some minutes.
 
 ## What's proved, and what's tested
-These are proved of `SlidingMax` and `Limiter`, for all audio, all settings and any joins:
-- `push` returns what a scan of the window would find, including with ties, a full ring or a tick
-  that wraps. The deque stays in order, and a batch leaves the same candidates as its values would
-  one at a time.
+The proofs cover all audio and all settings. They take it that there's enough memory for setup, and
+that the settings are in range, which is checked where a caller makes them.
+
+Proved of `SlidingMax`:
+- `push` returns what a scan of the window would find, even with ties, a full ring or an endless
+  stream.
+
+Proved of `Limiter`, with or without joins:
 - No sample that `process` or `drain` gives back exceeds the ceiling.
-- Those samples are exactly the ones that model.stet and ramp_model.stet describe, whether they were
-  worked out singly or 64 at a time. The model is "The limiter" above, and shares no code with the
-  real one.
 - With the joins at the same samples, the output is the same however the audio is cut into blocks.
   Draining is the same as processing silence.
 - Processing a recording and then draining it loses nothing, and a join neither drops a sample nor
   adds one. Each sample comes out `look_ahead` late, and is never turned up or flipped.
-- A sample is scaled by just the mean, unless the mean would leave it, or one within `look_ahead` of
-  it, over the ceiling. With no join, it's always just the mean.
-- As much of a clip as leaves before the next join comes out as it would from a new limiter. Its
-  first `look_ahead` samples may not, but only if one of the `look_ahead` before the join passes the
-  ceiling.
-- A sample comes out untouched if nothing passes the ceiling in the `look_ahead` samples after it,
-  at it, or in the `look_ahead + 22 * release` before it.
+- A sample comes out untouched if nothing passes the ceiling at it, in the `look_ahead` samples
+  after it, or in the `look_ahead + 22 * release` before it.
 - The gain moves by at most 1/(`look_ahead` + 1) from one sample to the next, rounded up to the
   gain's 31 bits. That's before the scaled sample is rounded.
-- `push`, `process`, `join` and `drain` always finish, and nothing in the package panics. A few
-  tests of that are still made at run time, but they're proved never to fail.
-- The limiter's window covers `look_ahead + 1` samples, and its delay's rings have at most 191 slots
-  more than that.
-- A look-ahead of up to eight hours at 48 kHz isn't too long to go 64 samples at a time.
-- The deque calls `slot`, which finds a candidate in its ring, a few times for each value and once
-  for each candidate that it evicts. So those calls are amortised constant for any window's length.
+- A sample's gain is the mean of the last `look_ahead + 1` targets. It's lower only near a join,
+  where the mean would leave that sample, or one within `look_ahead` of it, over the ceiling.
+- A clip comes out as it would from a new limiter, except at its ends. Its first `look_ahead`
+  samples can differ, but only if one of the `look_ahead` before the join passes the ceiling. Its
+  last `look_ahead` can differ if another join follows.
+- The output is exactly what model.stet and ramp_model.stet describe. They spell out the targets,
+  the mean and the ramp, and share no code with the real limiter.
 
-That doesn't prove the work constant. It leaves out any code that reads the ring without `slot`, the
-search through a batch, and all work outside candidates.stet. No proof says that a sample does skip
-the deque or go in a row when it could, or that the release is guessed well. Those only affect
-speed.
-
-These are proved of the meter and the delivery limiter, also for all audio and all settings:
-- The meter's readings are exactly those of true_peak.stet, which is "The meter" above.
-- No reading of what the limiter gives back is over the ceiling, including for the eleven zeros
-  after a recording that's been drained.
-- If the input's true peak passes the mark, the output's reaches the mark.
+Proved of the meter and the delivery limiter:
+- The meter's readings are exactly those of true_peak.stet, which spells out "The meter" above.
+- By that meter, the output's true peak is never over the ceiling.
+- If the input's true peak passes the mark, the output's is no lower than the mark.
 - Each sample comes out `delay()` frames late, after that much silence, and is only scaled and
   rounded. All of a frame's samples get the same gain, which never turns them up.
 - That gain moves by at most 1/(`look_ahead` + 1) from one frame to the next, rounded up to 31 bits.
-- A frame that's as far from any reading over the mark as it says above comes out untouched.
-- The output is exactly what episode.stet describes. It's the same however the audio is cut into
-  blocks, and draining is the same as processing silence.
-- `push`, `process` and `drain` always finish, and never panic.
+- A frame comes out untouched if it's far from any reading over the mark. "The delivery limiter"
+  says how far.
+- The output is the same however the audio is cut into blocks, and draining is the same as
+  processing silence.
+- The output is exactly what episode.stet describes.
 
-All the proofs take it that there's enough memory for setup, and that the settings are in range,
-which is checked where a caller makes them.
+Those rules are for one recording, given to a new delivery limiter and then drained. Output that's
+cut off early can meter over the ceiling at the cut. Draining doesn't reset the gain, so a second
+episode through the same limiter may start turned down.
+
+It's also proved that every `push`, `process`, `join` and `drain` finishes, and never panics. Even
+so, `stet release` refuses a program that says `must not panic` and calls one of those on a
+`Limiter`. Say `must only panic explicitly` instead, or put `claim never panics` on your function.
+
+Little is proved about speed and size:
+- The deque's loops look up a few candidates for each value on average, whatever the window's
+  length. That's a count of the calls to `slot` in candidates.stet, and of no other work.
+- A look-ahead of up to eight hours at 48 kHz isn't too long to go 64 samples at a time. It isn't
+  proved that the limiter takes this shortcut, or any other, whenever it could.
+- The limiter's window covers `look_ahead + 1` samples, and its delay's rings have at most 191 slots
+  more than that.
 
 Checked by the compiler, for native builds: no `push`, `process`, `join` or `drain` allocates or
 frees memory. The system may still wait to supply a page of a long ring until it's first used.
@@ -269,7 +273,8 @@ frees memory. The system may still wait to supply a page of a long ring until it
 Only tested:
 - The time for each sample. Twenty minutes take seconds, and a window of two million takes at most 4
   times as long as one of 250, on speech, noise, a falling run and a sawtooth. That goes for the
-  delivery limiter too. With joins, it's only tested that twenty minutes take seconds.
+  delivery limiter too. With joins, the only test is that twenty minutes with one every 5 s take
+  seconds.
 - With no join, the loudest sample is turned down no more than it needs, or 1 more if it's above
   2^30.
 - With no join, the gain only falls ahead of a lone peak and only rises after it, and it's 63% of
