@@ -18,10 +18,10 @@ new_program() {
   mv "$scratch/$1.stet" src/main.stet
 }
 
-# Releases that program, and compares what it prints with standard input.
+# Releases that program, runs it with any arguments, and compares its output with standard input.
 expect_release_to_print() {
   cat > "$scratch/expected"
   stet release -o out/program
-  out/program > "$scratch/printed"
+  out/program "$@" > "$scratch/printed"
   diff "$scratch/expected" "$scratch/printed"
 }
