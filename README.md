@@ -255,9 +255,7 @@ Those rules are for one recording, given to a new delivery limiter and then drai
 cut off early can meter over the ceiling at the cut. Draining doesn't reset the gain, so a second
 episode through the same limiter may start turned down.
 
-It's also proved that every `push`, `process`, `join` and `drain` finishes, and never panics. Even
-so, `stet release` refuses a program that says `must not panic` and calls one of those on a
-`Limiter`. Say `must only panic explicitly` instead, or put `claim never panics` on your function.
+It's also proved that every `push`, `process`, `join` and `drain` finishes, and never panics.
 
 Little is proved about speed and size:
 - The deque's loops look up a few candidates for each value on average, whatever the window's
@@ -280,6 +278,7 @@ Only tested:
 - With no join, the gain only falls ahead of a lone peak and only rises after it, and it's 63% of
   the way back after `release + look_ahead` samples. A delivery limiter may take 22 frames more.
 - A delivery limiter's settings are refused if they're out of range.
+- A program that says `must not panic` can use every part of the package, and still be released.
 - The built vector code gives what single steps do, on twenty minutes of audio. The proofs are of
   the source.
 

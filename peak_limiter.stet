@@ -189,9 +189,11 @@ spec fn Stages.follows(self, audio: Recording, now: Int) -> Bool {
     and @delay.now.at == now
 }
 
+// What's required of a call takes a magnitude as an Int, here and in targets.stet. An importer's
+// proof only assumes that an i32's `abs` returns, which isn't enough for `must not panic`.
 spec fn is_input(block: [i32], audio: Recording, start: Int, from: Int) -> Bool {
   start + block.size <= audio.samples.size and every k in max(from, 0)..block.size {
-    block[k] == audio.sample(start + k) and block[k].abs() == audio.level(start + k)
+    block[k] == audio.sample(start + k) and Int(block[k]).abs() == audio.level(start + k)
   }
 }
 
@@ -263,7 +265,7 @@ simd fn Stages.process_rows(edit self, edit block: [i32], audio: ProofOnly<Recor
 
     if at + row.size <= block.size and @delay.can_step_row() {
       prove every k in 0..row.size {
-        block[at + k].abs() == audio.last_clip().level(@targets.now.at + k)
+        Int(block[at + k]).abs() == audio.last_clip().level(@targets.now.at + k)
       } by {
         model.in_last_clip(audio, start + at + k)
       }

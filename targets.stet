@@ -98,7 +98,7 @@ pub inline fn Targets.step_row(
   require samples.size == row.size
   spec start = old @now.at
   proved require @follows(audio),
-    every k in 0..row.size { samples[k].abs() == audio.level(@now.at + k) }
+    every k in 0..row.size { Int(samples[k]).abs() == audio.level(@now.at + k) }
   claim @follows(audio) and @now.at == start + row.size
   claim every k in 0..row.size { unity - Int(cuts[k]) == audio.target(start + k) }
   claim never panics
@@ -106,7 +106,7 @@ pub inline fn Targets.step_row(
   harmless = @harmless_level(audio)
   var loudest = u32(0)
   for k in 0..row.size {
-    invariant loudest <= unity and every j in 0..k { samples[j].abs() <= loudest }
+    invariant loudest <= unity and every j in 0..k { Int(samples[j]).abs() <= loudest }
 
     loudest = max(loudest, samples[k].abs())
   }
@@ -220,11 +220,11 @@ inline fn Targets.loud_lanes(
   require samples.size == row.size
   proved require audio.ceiling == @ceiling, audio.release == @release.time
   proved require every k in 0..row.size {
-    samples[k].abs() == audio.level(@now.at + k) and samples[k].abs() <= loudest
+    Int(samples[k]).abs() == audio.level(@now.at + k) and Int(samples[k]).abs() <= loudest
   }
 
   claim every k in 0..row.size {
-    has_bit(result, k) or samples[k].abs() <= harmless or is_harmless(audio, @now.at + k)
+    has_bit(result, k) or Int(samples[k]).abs() <= harmless or is_harmless(audio, @now.at + k)
   }
 
   claim never panics
