@@ -240,6 +240,10 @@ Proved of `Limiter`, with or without joins:
 
 Proved of the meter and the delivery limiter:
 - The meter's readings are exactly those of true_peak.stet, which spells out "The meter" above.
+- No sample that `process` or `drain` gives back exceeds the ceiling, however the limiter was used
+  before.
+
+Proved of one recording that's given to a new delivery limiter, and then drained:
 - By that meter, the output's true peak is never over the ceiling.
 - If the input's true peak passes the mark, the output's is no lower than the mark.
 - Each sample comes out `delay()` frames late, after that much silence, and is only scaled and
@@ -251,9 +255,8 @@ Proved of the meter and the delivery limiter:
   processing silence.
 - The output is exactly what episode.stet describes.
 
-Those rules are for one recording, given to a new delivery limiter and then drained. Output that's
-cut off early can meter over the ceiling at the cut. Draining doesn't reset the gain, so a second
-episode through the same limiter may start turned down.
+Output that's cut off early can meter over the ceiling at the cut. Draining doesn't reset the gain,
+so a second episode through the same limiter may start turned down.
 
 It's also proved that every `push`, `process`, `join` and `drain` finishes, and never panics.
 
@@ -286,6 +289,7 @@ The tests also compare the output with a plain version (plain.tests), for look-a
 million, and the maximum with a scan. The meter and the delivery limiter have plain versions too,
 which are compared for look-aheads from 48 to 175. Joins are compared for those from 0 to 99.
 
-A caller's own proofs can use the claims on `push`, `process`, `join` and `drain`. Those speak of
-the fields `pushed`, `heard` and `joins`, which list all the input so far. They only exist in
-proofs, and take no memory.
+A caller's own proofs can use the claims on `push`, `process`, `join` and `drain`. For either
+limiter, they say that no sample passes the ceiling, so using that takes no proof steps. Others
+speak of the fields `pushed`, `heard` and `joins`, which list all the input so far. Those only exist
+in proofs, and take no memory.

@@ -94,6 +94,7 @@ pub fn DeliveryLimiter.delay(self) -> Size {
 pub fn DeliveryLimiter.process(edit self, edit block: [i32]) {
   claim @heard == old @heard + old block and @settings == old @settings
   claim is_output(block, episode_of(@heard, @settings), old @heard.size)
+  claim every sample in block { -@settings.ceiling <= sample <= @settings.ceiling }
   claim never panics
   claim terminates
   claim never allocates
@@ -105,6 +106,10 @@ pub fn DeliveryLimiter.process(edit self, edit block: [i32]) {
     block[at] = @stages.step(block[at], audio, proof_only(Place { at: @heard.size + at }))
   }
 
+  prove every k in 0..block.size { -audio.ceiling <= block[k] <= audio.ceiling } by {
+    episode.sample_stays_under_ceiling(audio, @heard.size + k)
+  }
+
   @heard = proof_only(audio.samples)
 }
 
@@ -113,6 +118,7 @@ pub fn DeliveryLimiter.process(edit self, edit block: [i32]) {
 pub fn DeliveryLimiter.drain(edit self, edit block: [i32]) {
   claim @heard == old @heard + List.filled(block.size, i32(0)) and @settings == old @settings
   claim is_output(block, episode_of(@heard, @settings), old @heard.size)
+  claim every sample in block { -@settings.ceiling <= sample <= @settings.ceiling }
   claim never panics
   claim terminates
   claim never allocates
