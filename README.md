@@ -282,6 +282,7 @@ Only tested:
   the way back after `release + look_ahead` samples. A delivery limiter may take 22 frames more.
 - A delivery limiter's settings are refused if they're out of range.
 - A program that says `must not panic` can use every part of the package, and still be released.
+- After `stet publish`, a program that trusts the package needn't prove its claims again.
 - The built vector code gives what single steps do, on twenty minutes of audio. The proofs are of
   the source.
 

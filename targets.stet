@@ -45,6 +45,32 @@ pub spec fn Targets.follows(self, audio: Recording) -> Bool {
     and accounts_for(@peaks.queue, audio, @now.at + 1 - @length, @now.at)
 }
 
+// Claims name these four, so they can't go in proofs/, or `stet publish` would leave importers to
+// prove the claims again.
+
+// Whether the release alone keeps the target low enough for a sample, for as long as it's in the
+// window.
+spec fn is_harmless(audio: Recording, at: Int) -> Bool {
+  opaque
+  every now in at..at + audio.window {
+    risen(audio.target(now - 1), audio.release) <= audio.allowed_by(at)
+  }
+}
+
+spec fn are_levels(peaks: [Entry], audio: Recording) -> Bool {
+  every peak in peaks { peak.value >= 1 and peak.value == audio.level(peak.at) }
+}
+
+spec fn accounts_for(peaks: [Entry], audio: Recording, from: Int, to: Int) -> Bool {
+  every at in from..to { covers(peaks, at, audio.level(at)) or is_harmless(audio, at) }
+}
+
+spec fn allowed_by_front(peaks: [Entry], ceiling: Int) -> Int {
+  require ceiling >= 1
+
+  if peaks.size == 0 { unity } else { allowed(peaks[0].value, ceiling) }
+}
+
 // `length` is how many samples the window covers.
 pub fn Targets.new(ceiling: Level, length: Size, release_time: Int) -> Targets {
   require 1 <= length <= max_length, release_time >= 1

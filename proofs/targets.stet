@@ -2,29 +2,6 @@
 
 part of targets
 
-// Whether the release alone keeps the target low enough for a sample, for as long as it's in the
-// window.
-spec fn is_harmless(audio: Recording, at: Int) -> Bool {
-  opaque
-  every now in at..at + audio.window {
-    risen(audio.target(now - 1), audio.release) <= audio.allowed_by(at)
-  }
-}
-
-spec fn are_levels(peaks: [Entry], audio: Recording) -> Bool {
-  every peak in peaks { peak.value >= 1 and peak.value == audio.level(peak.at) }
-}
-
-spec fn accounts_for(peaks: [Entry], audio: Recording, from: Int, to: Int) -> Bool {
-  every at in from..to { covers(peaks, at, audio.level(at)) or is_harmless(audio, at) }
-}
-
-spec fn allowed_by_front(peaks: [Entry], ceiling: Int) -> Int {
-  require ceiling >= 1
-
-  if peaks.size == 0 { unity } else { allowed(peaks[0].value, ceiling) }
-}
-
 proof fn safe_gain_is_allowed(loudness: Int, ceiling: Int, safe: Int) {
   require ceiling >= 1, safe <= unity, loudness * safe <= ceiling * unity
   claim safe <= allowed(loudness, ceiling)
