@@ -134,6 +134,17 @@ fn true_peaks(audio: [i32]) -> List<Int> {
 }
 ```
 
+A delivered episode can still go over the ceiling in two ways. These figures are for the ceiling,
+look-ahead and release above.
+- **A finer meter can read higher.** The ceiling only holds as `TruePeakMeter` reads the wave. An
+  8 kHz tone that repeats 0, 60000, 60000, 0, -60000, -60000 comes out reading 28712, but its
+  amplitude is 29705, which is 0.15 dB over. Loud white noise comes out about 1 dB over, and other
+  audio may be worse. So if a finer meter will judge the episode, choose a lower ceiling, and check
+  the result with that meter.
+- **Pieces that are delivered separately can read over where they meet.** 5,000 frames of 40000 and
+  5,000 of -40000 each come out reading 28712, but end to end they read 32387. So assemble the
+  episode first, then give it to a new delivery limiter and drain that. Those two then read 28712.
+
 ### The meter
 A meter takes one channel, and `push` gives an exact reading for each sample. It multiplies the last
 twelve samples, oldest first, by each of these rows and by each row reversed. Silence comes before

@@ -87,6 +87,23 @@ test "eight channels of the loudest tone are brought down to the lowest ceiling"
   expect 903 <= plain.true_peak(output, 8) <= 1000
 }
 
+test "a tone that the meter reads low comes out with an amplitude over the ceiling" {
+  output = delivered(repeated([0, 60_000, 60_000, 0, -60_000, -60_000], 2000), mono)
+  expect output[6000..6006] == [0, 25_725, 25_725, 0, -25_725, -25_725]
+  expect plain.true_peak(output, 1) == 28_712
+
+  // The samples are 30 degrees from the wave's peaks.
+  expect (F64(output[6001]) / F64(30).to_radians().cos()).round() == 29_705.0
+}
+
+test "pieces that are delivered separately can read over where they meet, but not as one episode" {
+  (first, second) = (List.filled(5000, i32(40_000)), List.filled(5000, i32(-40_000)))
+  (first_alone, second_alone) = (delivered(first, mono), delivered(second, mono))
+  expect plain.true_peak(first_alone, 1) == 28_712 and plain.true_peak(second_alone, 1) == 28_712
+  expect plain.true_peak(first_alone + second_alone, 1) == 32_387
+  expect plain.true_peak(delivered(first + second, mono), 1) == 28_712
+}
+
 test "a caller can check each setting" {
   expect [0, 1, 8, 9].filter(count => Channels.of(count) is not none) == [1, 8]
   expect [47, 48, (1 << 31) - 1, 1 << 31].filter(frames => DeliveryLookAhead.of(frames) is not none)
