@@ -158,23 +158,19 @@ pub proof fn sample_stays_under_ceiling(audio: Episode, at: Int) {
 
   (channel, frame) = (at % audio.channels, at / audio.channels)
   (track, aim) = (audio.track(channel), audio.mark() + 8)
-
-  // The sample's own reading was in the window, for every target in its gain.
   read_at = frame - 11 - audio.look_ahead
   high = track.allowed_by(read_at)
-  prove every earlier in frame - audio.look_ahead..frame + 1 { track.target(earlier) <= high } by {
-    model.target_is_allowed(track, read_at, earlier)
-  }
 
+  // The sample's own reading was in the window, for every target in its gain.
+  prove every earlier in frame - audio.look_ahead..frame + 1 { track.target(earlier) <= high }
   model.gain_is_between(track, frame, 0, high)
-
-  // And a reading is never below its sample.
   track_at(audio, channel, frame - audio.look_ahead)
   track_at(audio, channel, read_at)
+
+  // A reading is never below its sample, so that gain is low enough for the sample too.
   prove Int(track.delayed(frame)).abs() <= audio.reading(channel, read_at - 1)
   allows_quieter(Int(track.delayed(frame)).abs(), track.level(read_at), aim, high)
   sample_is_within(track.delayed(frame), track.gain(frame), high, aim)
-  unfold audio.output(at)
 }
 
 // No reading of the output is over the ceiling.
