@@ -16,8 +16,8 @@ None.
 7. A longer window doesn't cost more for each sample, and twenty minutes of speech take seconds, in
    mono or stereo. A look-ahead of over 1.43 billion may be slower, and so may frequent joins with a
    long look-ahead.
-8. By the true-peak meter, an episode that I give to a new delivery limiter and then drain never
-   reads over my ceiling. Audio that I cut off without a drain may, at the cut.
+8. By the true-peak meter, nothing that leaves the delivery limiter ever reads over my ceiling,
+   except where I cut it off without a drain, or where pieces that I delivered separately meet.
 9. The delivery limiter turns my channels down together, so no voice moves sideways.
 10. A join neither drops a sample nor adds one.
 11. A program that must not panic can use every part of the package, and still be released.
