@@ -87,6 +87,38 @@ test "eight channels of the loudest tone are brought down to the lowest ceiling"
   expect 903 <= plain.true_peak(output, 8) <= 1000
 }
 
+test "a lone sample that passes the mark comes out 8 above it" {
+  expect delivered([each(i32(28_712), 28_713, 29_204)], mono) == [28_712]
+}
+
+// What comes out for a block, and then for a drain of `count` samples.
+fn with_drain(edit limiter: DeliveryLimiter, take block: List<i32>, count: Size) -> List<i32> {
+  var tail = List.filled(count, low)
+  limiter.process(edit block)
+  limiter.drain(edit tail)
+  block + tail
+}
+
+test "a drain finishes an unfinished frame with silence" {
+  var limiter = DeliveryLimiter(DeliverySettings { ..mono, channels: 2 })
+  output = with_drain(edit limiter, [10_000, -5000, 100_000], 505)
+  expect output[..504] == List.filled(504, i32(0)) and output[504..] == [2871, -1436, 28_712, 0]
+}
+
+test "a drain doesn't reset the gain" {
+  var used = DeliveryLimiter(mono), fresh = DeliveryLimiter(mono)
+  steady = List.filled(3, i32(10_000))
+  expect with_drain(edit used, [232_000], 252).last_items(1) == [28_712]
+  expect with_drain(edit used, steady, 252).last_items(3) == [1457, 1458, 1460]
+  expect with_drain(edit fresh, steady, 252).last_items(3) == steady
+}
+
+test "output that's cut off without a drain can read over the ceiling" {
+  var limiter = DeliveryLimiter(mono)
+  output = with_drain(edit limiter, List.filled(1000, i32(40_000)), 252)
+  expect plain.true_peak(output[..1000], 1) == 30_611 and plain.true_peak(output, 1) == 28_712
+}
+
 test "a tone that the meter reads low comes out with an amplitude over the ceiling" {
   output = delivered(repeated([0, 60_000, 60_000, 0, -60_000, -60_000], 2000), mono)
   expect output[6000..6006] == [0, 25_725, 25_725, 0, -25_725, -25_725]

@@ -1,4 +1,6 @@
 import random
+import sim
+import tasks
 import ./demo/speech
 import ./plain
 
@@ -40,6 +42,62 @@ test "the gain ramps down ahead of a peak, and recovers after it" {
 test "with no look-ahead there's no delay, and the ceiling still holds" {
   expect output_for([10, 400, 10], Settings { ceiling: 100, look_ahead: 0, release: 1 })
     == [10, 100, 10]
+}
+
+test "a half is rounded up, on both sides of silence" {
+  settings = Settings { ceiling: 1000, look_ahead: 1, release: 1 }
+  expect output_for([2000, 5, 2000, -5, 2000], settings) == [0, 1000, 3, 1000, -2, 1000]
+}
+
+test "the release carries on after a drain" {
+  var limiter = Limiter(Settings { ceiling: 1000, look_ahead: 3, release: 4 })
+  var first: List<i32> = [4000], second = List.filled(4, i32(800)), tail = [i32(-1); 3]
+  limiter.process(edit first)
+  limiter.drain(edit tail)
+  expect first + tail == [0, 0, 0, 1000]
+
+  limiter.process(edit second)
+  limiter.drain(edit tail)
+  expect second + tail == [0, 0, 0, 492, 569, 627, 670]
+}
+
+test "a very high peak can land 1 under the ceiling" {
+  settings = Settings { ceiling: 1_200_000_000, look_ahead: 0, release: 1 }
+  expect output_for([2_000_000_000, -2_000_000_000], settings) == [1_199_999_999, -1_199_999_999]
+}
+
+test "a caller can check each of the limiter's settings" {
+  expect Ceiling.of(1) == 1 and Ceiling.of(2_147_483_647) == 2_147_483_647
+  expect Ceiling.of(0) is none and Ceiling.of(2_147_483_648) is none
+  expect LookAhead.of(0) == 0 and LookAhead.of(2_147_483_647) == 2_147_483_647
+  expect LookAhead.of(-1) is none and LookAhead.of(2_147_483_648) is none
+  expect Release.of(1) == 1 and Release.of(0) is none
+}
+
+fn refuses_limiter(ceiling: Int, look_ahead: Int, release: Int) -> Bool {
+  _ = tasks.isolated(() => Limiter(Settings { ceiling, look_ahead, release }).settings) catch _ {
+    return true
+  }
+
+  false
+}
+
+test "making a limiter with a setting that's out of range panics" {
+  sim.allow_panics(5)
+  expect not refuses_limiter(each(1, 2_147_483_647), 0, 1)
+  expect refuses_limiter(0, 0, 1) and refuses_limiter(2_147_483_648, 0, 1)
+  expect refuses_limiter(1, -1, 1) and refuses_limiter(1, 2_147_483_648, 1)
+  expect refuses_limiter(1, 0, 0)
+}
+
+fn refuses_window(length: Int) -> Bool {
+  _ = tasks.isolated(() => SlidingMax(length)) catch _ { return true }
+  false
+}
+
+test "making a sliding maximum with a length of 0 panics" {
+  sim.allow_panics(1)
+  expect refuses_window(0) and not refuses_window(1)
 }
 
 test "the output is the plain version's" (input: List<i32>, short: Short) {
