@@ -84,7 +84,7 @@ pub inline fn Delay.step(edit self, sample: i32, cut: Cut, audio: ProofOnly<Reco
     sample == audio.sample(now),
     unity - Int(cut) == audio.joined_target(now)
   claim @follows(audio) and @now.at == now + 1
-  claim result == audio.output(now)
+  claim result == audio.output_by_mean(now)
   claim never panics
 
   (delayed, mean_target) = @shift(sample, cut, audio)
@@ -103,7 +103,7 @@ pub inline fn Delay.shift(
     sample == audio.sample(now),
     unity - Int(cut) == audio.joined_target(now)
   claim @follows(audio) and @now.at == now + 1
-  claim result.0 == audio.delayed(now) and result.1 == audio.gain(now)
+  claim result.0 == audio.delayed(now) and result.1 == audio.mean(now)
   claim never panics
 
   proof model.total_slides(audio, now - @length, now)
@@ -142,7 +142,7 @@ pub inline fn Delay.step_row(
   proved require @follows(audio), are_cuts(cuts, audio, start)
   proved require every k in 0..row.size { samples[k] == audio.sample(start + k) }
   claim @follows(audio) and @now.at == start + row.size
-  claim every k in 0..row.size { result[k] == audio.output(start + k) }
+  claim every k in 0..row.size { result[k] == audio.output_by_mean(start + k) }
   claim never panics
 
   row.store(edit @samples, @next, samples)
@@ -172,8 +172,8 @@ pub inline fn Delay.step_row(
   }
 
   means = mean.slide(edit @cut_sum, @divisor, cuts, leaving)
-  prove every k in 0..row.size { unity - Int(means[k]) == audio.gain(start + k) } by {
-    mean_is_gain(audio, start + k, means[k])
+  prove every k in 0..row.size { unity - Int(means[k]) == audio.mean(start + k) } by {
+    mean_cut_gives_mean(audio, start + k, means[k])
   }
 
   var scaled = [i32(0); row.size]

@@ -157,7 +157,7 @@ spec fn Stages.follows(self, audio: Episode, now: Int) -> Bool {
   } else {
     @targets.now.at == frame + 1
       and @loudest == audio.loudest(frame, @channel)
-      and unity - Int(@cut) == audio.track(0).target(frame)
+      and unity - Int(@cut) == audio.track(0).one_clip_target(frame)
   }
 
   @tracks.size == audio.channels

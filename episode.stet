@@ -66,14 +66,14 @@ pub spec fn Episode.track(self, channel: Int) -> Recording {
 // The sample that leaves as the one at `at` comes in.
 pub spec fn Episode.output(self, at: Int) -> Int {
   opaque
-  @track(at % @channels).output(at / @channels)
+  @track(at % @channels).output_by_mean(at / @channels)
 }
 
 // In frames.
 pub spec fn Episode.delay(self) -> Int { @look_ahead + 12 }
 
 // The gain for all of a frame of the output.
-pub spec fn Episode.gain(self, frame: Int) -> Int { @track(0).gain(frame) }
+pub spec fn Episode.gain(self, frame: Int) -> Int { @track(0).mean(frame) }
 
 // This episode, and then enough silence to drain it and meter its end.
 pub spec fn Episode.drained(self) -> Episode {
@@ -127,7 +127,7 @@ pub proof fn ignores_the_future(audio: Episode, longer: Episode, at: Int) {
 
   channel = at % audio.channels
   track_leads_to(audio, longer, channel)
-  model.ignores_the_future(audio.track(channel), longer.track(channel), at / audio.channels)
+  model.mean_ignores_the_future(audio.track(channel), longer.track(channel), at / audio.channels)
 }
 
 // Each sample is only delayed and scaled, by a gain that doesn't depend on its channel.
@@ -162,15 +162,18 @@ pub proof fn sample_stays_under_ceiling(audio: Episode, at: Int) {
   high = track.allowed_by(read_at)
 
   // The sample's own reading was in the window, for every target in its gain.
-  prove every earlier in frame - audio.look_ahead..frame + 1 { track.target(earlier) <= high }
-  model.gain_is_between(track, frame, 0, high)
+  prove every earlier in frame - audio.look_ahead..frame + 1 {
+    track.one_clip_target(earlier) <= high
+  }
+
+  model.mean_is_between(track, frame, 0, high)
   track_at(audio, channel, frame - audio.look_ahead)
   track_at(audio, channel, read_at)
 
   // A reading is never below its sample, so that gain is low enough for the sample too.
   prove Int(track.delayed(frame)).abs() <= audio.reading(channel, read_at - 1)
   allows_quieter(Int(track.delayed(frame)).abs(), track.level(read_at), aim, high)
-  sample_is_within(track.delayed(frame), track.gain(frame), high, aim)
+  sample_is_within(track.delayed(frame), track.mean(frame), high, aim)
 }
 
 // No reading of the output is over the ceiling.
@@ -189,7 +192,7 @@ pub proof fn stays_under_ceiling(audio: Episode, output: [i32], channel: Int, fr
   high = track.allowed_by_all(first - 11, first + 1)
 
   // So none of those targets is above `high`, which is low enough for each reading.
-  prove every at in first..frame + 1 { track.target(at) <= high }
+  prove every at in first..frame + 1 { track.one_clip_target(at) <= high }
   prove every at in frame - 11..frame + 1 {
     high * audio.reading(channel, at - audio.delay()) <= aim * full
   } by {
@@ -197,7 +200,7 @@ pub proof fn stays_under_ceiling(audio: Episode, output: [i32], channel: Int, fr
   }
 
   // So however loud one of their samples is, a step of the gain moves it by at most `drift`.
-  (middle, drift) = (track.gain(frame - 5), aim / track.length + 2)
+  (middle, drift) = (track.mean(frame - 5), aim / track.length + 2)
   prove every at in frame - 11..frame + 1 {
     (
       true_peak.sample(limited, at) * full - middle * true_peak.sample(input, at - audio.delay())
@@ -205,22 +208,22 @@ pub proof fn stays_under_ceiling(audio: Episode, output: [i32], channel: Int, fr
       and true_peak.sample(limited, at).abs() <= aim
   } by {
     turns_down_together(audio, output, channel, at)
-    model.gain_drifts(track, min(at, frame - 5), max(at, frame - 5), high)
+    model.mean_drifts(track, min(at, frame - 5), max(at, frame - 5), high)
     sample = true_peak.sample(input, at - audio.delay())
     mul_monotonic(sample.abs(), audio.reading(channel, at - audio.delay()), high)
     step_is_small(sample.abs(), high, aim, track.length)
     sample_drifts(
       sample,
-      track.gain(at),
+      track.mean(at),
       middle,
       (frame - 5 - at).abs(),
       high.ceil_div(track.length),
       drift,
     )
-    sample_is_within(sample, track.gain(at), high, aim)
+    sample_is_within(sample, track.mean(at), high, aim)
   }
 
-  model.gain_is_between(track, frame - 5, 0, high)
+  model.mean_is_between(track, frame - 5, 0, high)
   true_peak.reading_is_scaled(input, limited, audio.delay(), frame, middle, drift)
   margin_is_enough(audio)
 }
@@ -252,8 +255,8 @@ pub proof fn reaches_the_mark(audio: Episode, output: [i32], channel: Int, frame
   }
 
   level_is_loudest(audio, frame)
-  prove every at in frame + 1..end + 1 { track.target(at) == lowest } by {
-    model.target_is_at_least(track, at, lowest)
+  prove every at in frame + 1..end + 1 { track.one_clip_target(at) == lowest } by {
+    model.one_clip_target_is_at_least(track, at, lowest)
   }
 
   prove every at in end - 11..end + 1 {
@@ -262,7 +265,7 @@ pub proof fn reaches_the_mark(audio: Episode, output: [i32], channel: Int, frame
     ).abs() <= full / 2
   } by {
     turns_down_together(audio, output, channel, at)
-    model.gain_is_between(track, at, lowest, lowest)
+    model.mean_is_between(track, at, lowest, lowest)
   }
 
   // So the peak is either untouched, or only rounding keeps it from the level that's aimed for.
@@ -288,5 +291,5 @@ pub proof fn recovers(audio: Episode, frame: Int) {
     level_is_loudest(audio, at - 1)
   }
 
-  model.recovers(track, end)
+  model.mean_recovers(track, end)
 }

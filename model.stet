@@ -69,7 +69,7 @@ pub spec fn Recording.allowed_by_all(self, from: Int, to: Int) -> Int {
 }
 
 // The target that's set as the sample at `at` comes in, if the recording is all one clip.
-pub spec fn Recording.target(self, at: Int) -> Int {
+pub spec fn Recording.one_clip_target(self, at: Int) -> Int {
   opaque
 
   claim 1 <= result <= full
@@ -77,7 +77,7 @@ pub spec fn Recording.target(self, at: Int) -> Int {
   decreases at + 1
 
   if at < 0 { return full }
-  min(@allowed_by_all(at + 1 - @window, at + 1), risen(@target(at - 1), @release))
+  min(@allowed_by_all(at + 1 - @window, at + 1), risen(@one_clip_target(at - 1), @release))
 }
 
 // The start of the clip that has the sample at `at`.
@@ -113,9 +113,9 @@ pub spec fn Recording.joined_target(self, at: Int) -> Int {
 
   claim 1 <= result <= full
   claim if at < 0 { result == full }
-  claim if @joins.size == 0 { result == @target(at) }
+  claim if @joins.size == 0 { result == @one_clip_target(at) }
 
-  @clip_from(@clip_start(at)).target(at - @clip_start(at))
+  @clip_from(@clip_start(at)).one_clip_target(at - @clip_start(at))
 }
 
 // The sum of the targets from `from` up to `to`.
@@ -129,7 +129,7 @@ pub spec fn Recording.total(self, from: Int, to: Int) -> Int {
 }
 
 // The mean of the last `length` targets.
-pub spec fn Recording.gain(self, at: Int) -> Int {
+pub spec fn Recording.mean(self, at: Int) -> Int {
   opaque
 
   claim 1 <= result <= full
@@ -147,7 +147,7 @@ pub spec fn scaled(sample: Int, gain: Int) -> Int {
 pub spec fn Recording.delayed(self, at: Int) -> i32 { @sample(at + 1 - @length) }
 
 // What the mean alone would give back. ramp_model.stet adds what a join needs.
-pub spec fn Recording.output(self, at: Int) -> Int { scaled(@delayed(at), @gain(at)) }
+pub spec fn Recording.output_by_mean(self, at: Int) -> Int { scaled(@delayed(at), @mean(at)) }
 
 // Whether each level is just its sample's magnitude, as it is in the one-channel limiter.
 pub spec fn Recording.has_own_levels(self) -> Bool {
@@ -171,14 +171,14 @@ pub spec fn Recording.leads_to(self, longer: Recording) -> Bool {
 }
 
 // No sample is turned up or flipped.
-pub proof fn only_turns_down(audio: Recording, at: Int) {
-  claim min(audio.delayed(at), 0) <= audio.output(at) <= max(audio.delayed(at), 0)
+pub proof fn mean_only_turns_down(audio: Recording, at: Int) {
+  claim min(audio.delayed(at), 0) <= audio.output_by_mean(at) <= max(audio.delayed(at), 0)
 }
 
 // Until a level passes the ceiling, the audio is only delayed.
 pub proof fn leaves_quiet_audio(audio: Recording, at: Int) {
   require every earlier in 0..at + 1 { audio.level(earlier) <= audio.ceiling }
-  claim audio.output(at) == audio.delayed(at)
+  claim audio.output_by_mean(at) == audio.delayed(at)
 
   prove every earlier in at + 1 - audio.length..at + 1 { audio.joined_target(earlier) == full } by {
     start = audio.clip_start(earlier)
@@ -188,12 +188,12 @@ pub proof fn leaves_quiet_audio(audio: Recording, at: Int) {
 
 // Once the last peak is far enough behind, the audio is only delayed again. Each release leaves at
 // most 3/8 of a cut, so 22 of them use up its 31 bits.
-pub proof fn recovers(audio: Recording, at: Int) {
+pub proof fn mean_recovers(audio: Recording, at: Int) {
   spec look_ahead = audio.length - 1
 
   require audio.is_quiet(at + 2 - audio.window - look_ahead - 22 * audio.release, at + 1)
 
-  claim audio.output(at) == audio.delayed(at) and audio.gain(at) == full
+  claim audio.output_by_mean(at) == audio.delayed(at) and audio.mean(at) == full
 
   prove every earlier in at - look_ahead..at + 1 { audio.joined_target(earlier) == full } by {
     (start, calm) = (audio.clip_start(earlier), earlier - 22 * audio.release)
@@ -202,16 +202,16 @@ pub proof fn recovers(audio: Recording, at: Int) {
 }
 
 // From one sample to the next, the gain moves by at most 1/`length` of full gain, rounded up.
-pub proof fn never_jumps(audio: Recording, at: Int) {
-  claim (audio.gain(at) - audio.gain(at - 1)).abs() <= full.ceil_div(audio.length)
+pub proof fn mean_never_jumps(audio: Recording, at: Int) {
+  claim (audio.mean(at) - audio.mean(at - 1)).abs() <= full.ceil_div(audio.length)
 
   total_slides(audio, at - audio.length, at)
 }
 
 // What has come out doesn't depend on what comes in later.
-pub proof fn ignores_the_future(audio: Recording, longer: Recording, at: Int) {
+pub proof fn mean_ignores_the_future(audio: Recording, longer: Recording, at: Int) {
   require audio.leads_to(longer), at < audio.samples.size
-  claim longer.output(at) == audio.output(at)
+  claim longer.output_by_mean(at) == audio.output_by_mean(at)
 
   same_total(audio, longer, at + 1 - audio.length, at + 1)
 }

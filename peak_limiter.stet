@@ -198,7 +198,7 @@ spec fn is_input(block: [i32], audio: Recording, start: Int, from: Int) -> Bool 
 }
 
 spec fn is_output(block: [i32], audio: Recording, start: Int, to: Int) -> Bool {
-  every k in 0..min(to, block.size) { block[k] == audio.output(start + k) }
+  every k in 0..min(to, block.size) { block[k] == audio.output_by_mean(start + k) }
 }
 
 spec fn is_ramped_output(block: [i32], audio: Recording, start: Int, to: Int) -> Bool {

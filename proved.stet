@@ -62,7 +62,7 @@ pub fn limited(input: [i32], settings: Settings) -> List<i32> {
 
   spec all = recording(limiter.heard, [], settings)
   output.extend(tail)
-  prove every at in 0..output.size { output[at] == all.output(at) } by {
+  prove every at in 0..output.size { output[at] == all.output_by_mean(at) } by {
     if at < input.size {
       model.ramp_ignores_the_future(recording(input, [], settings), all, at)
     }
@@ -73,13 +73,13 @@ pub fn limited(input: [i32], settings: Settings) -> List<i32> {
   prove every at in 0..output.size {
     min(all.delayed(at), 0) <= output[at] <= max(all.delayed(at), 0)
   } by {
-    model.only_turns_down(all, at)
+    model.mean_only_turns_down(all, at)
   }
 
   prove every at in 0..input.size {
     if is_far_from_peaks(input, at, settings) { output[delay + at] == input[at] }
   } by {
-    if is_far_from_peaks(input, at, settings) { model.recovers(all, delay + at) }
+    if is_far_from_peaks(input, at, settings) { model.mean_recovers(all, delay + at) }
   }
 
   output
@@ -129,7 +129,7 @@ pub fn process_after_joins(edit limiter: Limiter, edit block: [i32]) {
 
   // That gain is the mean, unless the mean would leave a sample nearby over the ceiling.
   claim every k in 0..block.size {
-    if all.is_mean_safe_near(start + k) { block[k] == all.output(start + k) }
+    if all.is_mean_safe_near(start + k) { block[k] == all.output_by_mean(start + k) }
   } by {
     if all.is_mean_safe_near(start + k) { model.only_ramps_when_needed(all, start + k) }
   }
@@ -141,7 +141,7 @@ pub fn process_after_joins(edit limiter: Limiter, edit block: [i32]) {
     }
   } by {
     if is_far_from_peaks(all.samples, start + k - delay, settings) {
-      model.recovers(all, start + k)
+      model.mean_recovers(all, start + k)
       model.ramp_is_near_a_peak(all, start + k)
     }
   }
@@ -214,7 +214,7 @@ pub fn delivered(input: [i32], settings: DeliverySettings) -> List<i32> {
     }
   } by {
     episode.turns_down_together(audio, result, channel, frame)
-    model.never_jumps(audio.drained().track(0), frame)
+    model.mean_never_jumps(audio.drained().track(0), frame)
   }
 
   // A frame that's far from any peak comes out untouched.

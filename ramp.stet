@@ -30,7 +30,7 @@ pub spec fn Ramp.follows(self, audio: Recording, now: Int) -> Bool {
     and @cuts.size == audio.length - 1
     and join <= now
     and (@waiting == max(join + @cuts.size - now, 0) or (join == 0 and @waiting == 0))
-    and @held == (if latest < audio.gain(now - 1) { latest } else { unity })
+    and @held == (if latest < audio.mean(now - 1) { latest } else { unity })
     and every age in 0..@waiting {
       unity - Int(@cuts[age]) == audio.way_down(join - 1 - age, join)
     }
@@ -85,11 +85,11 @@ pub fn Ramp.step(
   audio: ProofOnly<Recording>,
   now: ProofOnly<Place>,
 ) -> Gain {
-  proved require @follows(audio, now.at), now.at < audio.samples.size, mean == audio.gain(now.at)
+  proved require @follows(audio, now.at), now.at < audio.samples.size, mean == audio.mean(now.at)
   claim @follows(audio, now.at + 1) and result == audio.ramped_gain(now.at)
 
   proof model.same_clip(audio, now.at, audio.samples.size)
-  proof model.never_jumps(audio, now.at)
+  proof model.mean_never_jumps(audio, now.at)
   var lowest: Gain = min(mean, @held + @slope)
   if @waiting > 0 {
     @waiting -= 1

@@ -39,19 +39,19 @@ pub spec fn Recording.way_down(self, from: Int, to: Int) -> Int {
 pub spec fn Recording.ramped_gain(self, at: Int) -> Int {
   opaque
 
-  claim 0 <= result <= @gain(at)
+  claim 0 <= result <= @mean(at)
   decreases at + 1
 
-  if at < 0 { return @gain(at) }
+  if at < 0 { return @mean(at) }
   down = @way_down(at + 1 - @length, @clip_start(at))
-  min(@gain(at), min(down, @ramped_gain(at - 1) + @slope()))
+  min(@mean(at), min(down, @ramped_gain(at - 1) + @slope()))
 }
 
 pub spec fn Recording.ramped_output(self, at: Int) -> Int { scaled(@delayed(at), @ramped_gain(at)) }
 
 // Whether the mean alone keeps every sample within the ceiling, for a look-ahead on either side.
 pub spec fn Recording.is_mean_safe_near(self, at: Int) -> Bool {
-  every near in at + 1 - @length..at + @length { -@ceiling <= @output(near) <= @ceiling }
+  every near in at + 1 - @length..at + @length { -@ceiling <= @output_by_mean(near) <= @ceiling }
 }
 
 // No sample comes out louder than the ceiling.
@@ -66,26 +66,26 @@ pub proof fn stays_under_ceiling(audio: Recording, at: Int) {
 // With no join, the gain is just the mean.
 pub proof fn needs_no_ramp(audio: Recording, at: Int) {
   require audio.joins.size == 0
-  claim audio.ramped_gain(at) == audio.gain(at)
+  claim audio.ramped_gain(at) == audio.mean(at)
   decreases at + 1
 
   if at >= 0 { needs_no_ramp(audio, at - 1) }
-  never_jumps(audio, at)
+  mean_never_jumps(audio, at)
 }
 
 // Nor does a join call for a ramp, unless the mean would leave a sample over the ceiling. Then the
 // ramp only reaches a look-ahead to either side of that sample.
 pub proof fn only_ramps_when_needed(audio: Recording, at: Int) {
   require audio.is_mean_safe_near(at)
-  claim audio.ramped_gain(at) == audio.gain(at)
+  claim audio.ramped_gain(at) == audio.mean(at)
 
-  if audio.ramped_gain(at) < audio.gain(at) {
+  if audio.ramped_gain(at) < audio.mean(at) {
     peak_at = cause(audio, at)
     cause_sets_ramp(audio, at)
     if (peak_at - at).abs() < audio.length {
       // The mean is low enough there, and can't have moved any faster than the ramp.
-      safe_is_exact(audio.delayed(peak_at), audio.gain(peak_at), audio.ceiling)
-      gain_drifts(audio, min(at, peak_at), max(at, peak_at), full)
+      safe_is_exact(audio.delayed(peak_at), audio.mean(peak_at), audio.ceiling)
+      mean_drifts(audio, min(at, peak_at), max(at, peak_at), full)
     }
   }
 }
@@ -96,7 +96,7 @@ pub proof fn ramp_never_jumps(audio: Recording, at: Int) {
   claim (audio.ramped_gain(at) - audio.ramped_gain(at - 1)).abs() <= full.ceil_div(audio.length)
 
   (from, start) = (at + 1 - audio.length, audio.clip_start(at))
-  never_jumps(audio, at)
+  mean_never_jumps(audio, at)
   if audio.way_down(from, start) < full {
     steepest_sets_way_down(audio, from, start)
     gets_down_in_time(audio, at - 1, steepest(audio, from, start))
@@ -106,7 +106,7 @@ pub proof fn ramp_never_jumps(audio: Recording, at: Int) {
 // What has come out doesn't depend on later audio, or on later joins.
 pub proof fn ramp_ignores_the_future(audio: Recording, longer: Recording, at: Int) {
   require audio.leads_to(longer), at < audio.samples.size
-  claim longer.gain(at) == audio.gain(at) and longer.ramped_gain(at) == audio.ramped_gain(at)
+  claim longer.mean(at) == audio.mean(at) and longer.ramped_gain(at) == audio.ramped_gain(at)
   claim longer.ramped_output(at) == audio.ramped_output(at)
   decreases at + 1
 

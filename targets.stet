@@ -39,7 +39,7 @@ pub spec fn Targets.has_settings_of(self, audio: Recording) -> Bool {
 // that was left out of the deque makes no difference.
 pub spec fn Targets.follows(self, audio: Recording) -> Bool {
   @has_settings_of(audio)
-    and unity - Int(@cut) == audio.target(@now.at - 1)
+    and unity - Int(@cut) == audio.one_clip_target(@now.at - 1)
     and unity - Int(@floor) == allowed_by_front(@peaks.queue, @ceiling)
     and are_levels(@peaks.queue, audio)
     and accounts_for(@peaks.queue, audio, @now.at + 1 - @length, @now.at)
@@ -53,7 +53,7 @@ pub spec fn Targets.follows(self, audio: Recording) -> Bool {
 spec fn is_harmless(audio: Recording, at: Int) -> Bool {
   opaque
   every now in at..at + audio.window {
-    risen(audio.target(now - 1), audio.release) <= audio.allowed_by(at)
+    risen(audio.one_clip_target(now - 1), audio.release) <= audio.allowed_by(at)
   }
 }
 
@@ -107,7 +107,7 @@ pub fn Targets.restart(edit self, clip: ProofOnly<Recording>) {
 pub inline fn Targets.step(edit self, level: Int, audio: ProofOnly<Recording>) -> Cut {
   proved require @follows(audio), level == audio.level(@now.at)
   claim @follows(audio) and @now.at == old @now.at + 1
-  claim unity - Int(result) == audio.target(old @now.at)
+  claim unity - Int(result) == audio.one_clip_target(old @now.at)
   claim never panics
 
   @step_ignoring(@ceiling, level, audio)
@@ -126,7 +126,7 @@ pub inline fn Targets.step_row(
   proved require @follows(audio),
     every k in 0..row.size { Int(samples[k]).abs() == audio.level(@now.at + k) }
   claim @follows(audio) and @now.at == start + row.size
-  claim every k in 0..row.size { unity - Int(cuts[k]) == audio.target(start + k) }
+  claim every k in 0..row.size { unity - Int(cuts[k]) == audio.one_clip_target(start + k) }
   claim never panics
 
   harmless = @harmless_level(audio)
@@ -147,7 +147,7 @@ pub inline fn Targets.step_row(
     invariant @follows(audio) and @now.at == start + lane and lane <= row.size
 
     // The lanes so far have the model's targets.
-    invariant every k in 0..lane { unity - Int(cuts[k]) == audio.target(start + k) }
+    invariant every k in 0..lane { unity - Int(cuts[k]) == audio.one_clip_target(start + k) }
 
     // Until a loud sample comes or the front expires, the target can only hold or recover.
     calm = min((loud >> lane).trailing_zeros(), @samples_before_expiry(row.size - lane))
@@ -187,7 +187,7 @@ inline fn Targets.step_ignoring(
   proved require @follows(audio), level == audio.level(@now.at)
   proved require harmless >= 0, level > harmless or is_harmless(audio, @now.at)
   claim @follows(audio) and @now.at == old @now.at + 1
-  claim unity - Int(result) == audio.target(old @now.at)
+  claim unity - Int(result) == audio.one_clip_target(old @now.at)
   claim never panics
 
   is_loud = level > harmless

@@ -17,7 +17,7 @@ pub proof fn Delay.follows_longer(self, audio: Recording, longer: Recording) {
   }
 }
 
-proof fn mean_is_gain(audio: Recording, at: Int, mean: Int) {
+proof fn mean_cut_gives_mean(audio: Recording, at: Int, mean: Int) {
   require is_mean(mean, cuts_before(audio, at + 1), audio.length)
-  claim unity - mean == audio.gain(at)
+  claim unity - mean == audio.mean(at)
 }

@@ -52,7 +52,7 @@ proof fn Track.is_ready(self, audio: Episode, now: Int) {
 
   spec pushed = @meter.pushed + [audio.samples[now]]
   claim audio.track(0).level(frame) == audio.loudest(frame - 1, audio.channels)
-  claim audio.track(channel).target(frame) == audio.track(0).target(frame)
+  claim audio.track(channel).one_clip_target(frame) == audio.track(0).one_clip_target(frame)
   claim audio.track(channel).sample(frame) == true_peak.sample(@meter.pushed, frame - 12)
   claim pushed.is_prefix_of(audio.input(channel))
   claim true_peak.reading(pushed, frame) == audio.reading(channel, frame)

@@ -25,8 +25,8 @@ pub proof fn starts_silent(audio: Episode, frame: Int) {
 
 pub proof fn tracks_are_linked(audio: Episode, channel: Int, frame: Int) {
   require frame <= audio.whole_frames()
-  claim audio.track(channel).target(frame) == audio.track(0).target(frame)
-  claim audio.track(channel).gain(frame) == audio.track(0).gain(frame)
+  claim audio.track(channel).one_clip_target(frame) == audio.track(0).one_clip_target(frame)
+  claim audio.track(channel).mean(frame) == audio.track(0).mean(frame)
 }
 
 pub proof fn input_leads_to(audio: Episode, longer: Episode, channel: Int) {

@@ -19,7 +19,7 @@ pub proof fn same_clip(audio: Recording, earlier: Int, at: Int) {
 pub proof fn in_last_clip(audio: Recording, at: Int) {
   require audio.last_join() <= at <= audio.samples.size
   claim audio.last_clip().level(at - audio.last_join()) == audio.level(at)
-  claim audio.last_clip().target(at - audio.last_join()) == audio.joined_target(at)
+  claim audio.last_clip().one_clip_target(at - audio.last_join()) == audio.joined_target(at)
 
   same_clip(audio, at, audio.samples.size)
 }
@@ -38,7 +38,7 @@ pub proof fn same_joined_target(audio: Recording, longer: Recording, at: Int) {
   claim longer.joined_target(at) == audio.joined_target(at)
 
   start = audio.clip_start(at)
-  same_target(audio.clip_from(start), longer.clip_from(start), at - start)
+  same_one_clip_target(audio.clip_from(start), longer.clip_from(start), at - start)
 }
 
 pub proof fn same_way_down(audio: Recording, longer: Recording, from: Int, to: Int) {
@@ -134,7 +134,7 @@ spec fn cause(audio: Recording, at: Int) -> Int {
 proof fn cause_sets_ramp(audio: Recording, at: Int) {
   spec peak_at = cause(audio, at)
 
-  require audio.ramped_gain(at) < audio.gain(at)
+  require audio.ramped_gain(at) < audio.mean(at)
 
   claim peak_at + 1 - audio.length < audio.clip_start(at)
   claim audio.ramped_gain(at)
@@ -146,7 +146,7 @@ proof fn cause_sets_ramp(audio: Recording, at: Int) {
   if audio.ramped_gain(at) == audio.way_down(from, start) {
     steepest_sets_way_down(audio, from, start)
   } else {
-    never_jumps(audio, at)
+    mean_never_jumps(audio, at)
     cause_sets_ramp(audio, at - 1)
   }
 }
@@ -157,9 +157,9 @@ pub proof fn ramp_is_near_a_peak(audio: Recording, at: Int) {
     audio.sample(near).abs() <= audio.ceiling
   }
 
-  claim audio.ramped_gain(at) == audio.gain(at)
+  claim audio.ramped_gain(at) == audio.mean(at)
 
-  if audio.ramped_gain(at) < audio.gain(at) { cause_sets_ramp(audio, at) }
+  if audio.ramped_gain(at) < audio.mean(at) { cause_sets_ramp(audio, at) }
 }
 
 // Once its targets are all from the last clip, a sum is what that clip would have by itself.

@@ -2,7 +2,7 @@ part of model
 
 pub proof fn target_is_allowed(audio: Recording, from: Int, at: Int) {
   require from <= at < from + audio.window
-  claim audio.target(at) <= audio.allowed_by(from)
+  claim audio.one_clip_target(at) <= audio.allowed_by(from)
 }
 
 pub proof fn total_is_between(audio: Recording, from: Int, to: Int, low: Int, high: Int) {
@@ -30,7 +30,7 @@ pub proof fn scaling_turns_down(sample: Int, gain: Int) {
 
 proof fn quiet_target_is_full(audio: Recording, at: Int) {
   require every earlier in 0..at + 1 { audio.level(earlier) <= audio.ceiling }
-  claim audio.target(at) == full
+  claim audio.one_clip_target(at) == full
   decreases at + 1
 
   if at >= 0 { quiet_target_is_full(audio, at - 1) }
@@ -39,10 +39,10 @@ proof fn quiet_target_is_full(audio: Recording, at: Int) {
 // While the window is quiet, a cut loses at least 1/`release` of itself with each sample.
 proof fn cut_shrinks(audio: Recording, at: Int) {
   require audio.is_quiet(at + 1 - audio.window, at + 1)
-  claim (full - audio.target(at)) * audio.release
-    <= (full - audio.target(at - 1)) * (audio.release - 1)
+  claim (full - audio.one_clip_target(at)) * audio.release
+    <= (full - audio.one_clip_target(at - 1)) * (audio.release - 1)
 
-  (before, after) = (full - audio.target(at - 1), full - audio.target(at))
+  (before, after) = (full - audio.one_clip_target(at - 1), full - audio.one_clip_target(at))
   kept = full - full.ceil_div(audio.release)
   prove after * full <= before * kept
 
@@ -65,8 +65,8 @@ proof fn shrinking_outruns_growth(before: Int, after: Int, count: Int, release: 
 // So over `count` samples, a cut shrinks by at least as much as that series grows.
 proof fn cut_fades(audio: Recording, start: Int, count: Int) {
   require count >= 0, audio.is_quiet(start + 2 - audio.window, start + count + 1)
-  claim (full - audio.target(start + count)) * growth(count, audio.release)
-    <= (full - audio.target(start)) * growth(0, audio.release)
+  claim (full - audio.one_clip_target(start + count)) * growth(count, audio.release)
+    <= (full - audio.one_clip_target(start)) * growth(0, audio.release)
   decreases count
 
   if count > 0 {
@@ -74,8 +74,8 @@ proof fn cut_fades(audio: Recording, start: Int, count: Int) {
     cut_fades(audio, start, count - 1)
     cut_shrinks(audio, at)
     shrinking_outruns_growth(
-      full - audio.target(at - 1),
-      full - audio.target(at),
+      full - audio.one_clip_target(at - 1),
+      full - audio.one_clip_target(at),
       count - 1,
       audio.release,
     )
@@ -85,7 +85,8 @@ proof fn cut_fades(audio: Recording, start: Int, count: Int) {
 // One release gets the target at least 5/8 of the way back.
 proof fn cut_after_one_release(audio: Recording, start: Int) {
   require audio.is_quiet(start + 2 - audio.window, start + audio.release + 1)
-  claim 8 * (full - audio.target(start + audio.release)) <= 3 * (full - audio.target(start))
+  claim 8 * (full - audio.one_clip_target(start + audio.release))
+    <= 3 * (full - audio.one_clip_target(start))
 
   cut_fades(audio, start, audio.release)
 }
@@ -100,7 +101,7 @@ proof fn cut_after_releases(audio: Recording, start: Int, releases: Int) {
 
   require releases >= 0, audio.is_quiet(start + 2 - audio.window, end + 1)
 
-  claim full - audio.target(end) <= most_left(releases)
+  claim full - audio.one_clip_target(end) <= most_left(releases)
 
   decreases releases
 
@@ -110,12 +111,12 @@ proof fn cut_after_releases(audio: Recording, start: Int, releases: Int) {
   }
 }
 
-pub proof fn same_target(audio: Recording, longer: Recording, at: Int) {
+pub proof fn same_one_clip_target(audio: Recording, longer: Recording, at: Int) {
   require audio.leads_to(longer), at < audio.samples.size
-  claim longer.target(at) == audio.target(at)
+  claim longer.one_clip_target(at) == audio.one_clip_target(at)
   decreases at + 1
 
-  if at >= 0 { same_target(audio, longer, at - 1) }
+  if at >= 0 { same_one_clip_target(audio, longer, at - 1) }
 }
 
 pub proof fn same_total(audio: Recording, longer: Recording, from: Int, to: Int) {
@@ -130,32 +131,32 @@ pub proof fn same_total(audio: Recording, longer: Recording, from: Int, to: Int)
 }
 
 // While the targets are at most `high`, so is the gain, and it moves in steps as much smaller.
-pub proof fn gain_drifts(audio: Recording, from: Int, to: Int, high: Int) {
+pub proof fn mean_drifts(audio: Recording, from: Int, to: Int, high: Int) {
   require from <= to,
     every at in from + 1 - audio.length..to + 1 { audio.joined_target(at) <= high }
-  claim audio.gain(from) <= high and audio.gain(to) <= high
-  claim (audio.gain(to) - audio.gain(from)).abs() <= (to - from) * high.ceil_div(audio.length)
+  claim audio.mean(from) <= high and audio.mean(to) <= high
+  claim (audio.mean(to) - audio.mean(from)).abs() <= (to - from) * high.ceil_div(audio.length)
   decreases to - from
 
   if from < to {
-    gain_drifts(audio, from, to - 1, high)
-    gain_steps(audio, to, high)
+    mean_drifts(audio, from, to - 1, high)
+    mean_steps(audio, to, high)
   }
 }
 
-proof fn gain_steps(audio: Recording, at: Int, high: Int) {
+proof fn mean_steps(audio: Recording, at: Int, high: Int) {
   require audio.joined_target(at) <= high, audio.joined_target(at - audio.length) <= high
-  claim (audio.gain(at) - audio.gain(at - 1)).abs() <= high.ceil_div(audio.length)
+  claim (audio.mean(at) - audio.mean(at - 1)).abs() <= high.ceil_div(audio.length)
 
   total_slides(audio, at - audio.length, at)
 }
 
-pub proof fn gain_is_between(audio: Recording, at: Int, low: Int, high: Int) {
+pub proof fn mean_is_between(audio: Recording, at: Int, low: Int, high: Int) {
   require every earlier in at + 1 - audio.length..at + 1 {
     low <= audio.joined_target(earlier) <= high
   }
 
-  claim low <= audio.gain(at) <= high
+  claim low <= audio.mean(at) <= high
 }
 
 pub proof fn louder_allows_less(quieter: Int, louder: Int, ceiling: Int) {
@@ -163,10 +164,10 @@ pub proof fn louder_allows_less(quieter: Int, louder: Int, ceiling: Int) {
   claim allowed(louder, ceiling) <= allowed(quieter, ceiling)
 }
 
-pub proof fn target_is_at_least(audio: Recording, at: Int, low: Int) {
+pub proof fn one_clip_target_is_at_least(audio: Recording, at: Int, low: Int) {
   require low <= full, every earlier in -audio.window..at + 1 { low <= audio.allowed_by(earlier) }
-  claim audio.target(at) >= low
+  claim audio.one_clip_target(at) >= low
   decreases at + 1
 
-  if at >= 0 { target_is_at_least(audio, at - 1, low) }
+  if at >= 0 { one_clip_target_is_at_least(audio, at - 1, low) }
 }

@@ -12,12 +12,12 @@ pub proof fn Ramp.follows_longer(self, audio: Recording, longer: Recording) {
 pub proof fn Ramp.stays_over(self, audio: Recording, from: Int, to: Int) {
   require @follows(audio, from), not @is_active(), from <= to <= audio.samples.size
   claim @follows(audio, to)
-  claim every at in from..to { audio.ramped_gain(at) == audio.gain(at) }
+  claim every at in from..to { audio.ramped_gain(at) == audio.mean(at) }
   decreases to - from
 
   if from < to {
     @stays_over(audio, from, to - 1)
     model.same_clip(audio, to - 1, audio.samples.size)
-    model.never_jumps(audio, to - 1)
+    model.mean_never_jumps(audio, to - 1)
   }
 }

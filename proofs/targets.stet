@@ -15,24 +15,24 @@ proof fn rises_slow_down(lower: Int, higher: Int, time: Int) {
 
 // From `start` on, the target climbs no faster than it would on its first step.
 proof fn recovers_slowly(audio: Recording, start: Int, now: Int) {
-  spec first = audio.target(start - 1)
+  spec first = audio.one_clip_target(start - 1)
   spec rise = risen(first, audio.release) - first
 
   require start <= now
 
-  claim risen(audio.target(now - 1), audio.release) <= first + rise * (now + 1 - start)
+  claim risen(audio.one_clip_target(now - 1), audio.release) <= first + rise * (now + 1 - start)
 
   decreases now - start
 
   if start < now {
     recovers_slowly(audio, start, now - 1)
-    latest = audio.target(now - 1)
+    latest = audio.one_clip_target(now - 1)
     rises_slow_down(min(first, latest), max(first, latest), audio.release)
   }
 }
 
 proof fn unreachable_is_harmless(audio: Recording, start: Int, at: Int, highest: Int) {
-  spec first = audio.target(start - 1)
+  spec first = audio.one_clip_target(start - 1)
   spec rise = risen(first, audio.release) - first
 
   require start <= at < start + row.size, highest >= 1
@@ -41,7 +41,7 @@ proof fn unreachable_is_harmless(audio: Recording, start: Int, at: Int, highest:
   claim if audio.level(at) <= audio.ceiling * unity / highest { is_harmless(audio, at) } by {
     safe_gain_is_allowed(audio.level(at), audio.ceiling, highest)
     prove every now in at..at + audio.window {
-      risen(audio.target(now - 1), audio.release) <= highest
+      risen(audio.one_clip_target(now - 1), audio.release) <= highest
     } by {
       recovers_slowly(audio, start, now)
     }
@@ -107,13 +107,15 @@ proof fn slides(audio: Recording, before: [Entry], after: [Entry], now: Int, is_
 // So its front is all that a target needs to know of the window.
 proof fn front_sets_target(audio: Recording, peaks: [Entry], now: Int) {
   spec from = now + 1 - audio.window
-  spec lowest =
-    min(allowed_by_front(peaks, audio.ceiling), risen(audio.target(now - 1), audio.release))
+  spec lowest = min(
+    allowed_by_front(peaks, audio.ceiling),
+    risen(audio.one_clip_target(now - 1), audio.release),
+  )
 
   require now >= 0, is_ordered(peaks), is_within(peaks, from, now + 1), are_levels(peaks, audio)
   require accounts_for(peaks, audio, from, now + 1)
 
-  claim audio.target(now) == lowest
+  claim audio.one_clip_target(now) == lowest
 
   prove every at in from..now + 1 { lowest <= audio.allowed_by(at) } by {
     if covers(peaks, at, audio.level(at)) {
@@ -141,8 +143,9 @@ proof fn calm_run(
   require is_within(peaks, start + count - audio.window, start)
   require accounts_for(peaks, audio, start + 1 - audio.window, start + count)
   require unity - Int(floor) == allowed_by_front(peaks, audio.ceiling)
-  require unity - Int(cut) == audio.target(start - 1), fade.follows(cuts, count, cut, floor)
-  claim every k in 0..count { unity - Int(cuts[k]) == audio.target(start + k) }
+  require unity - Int(cut) == audio.one_clip_target(start - 1),
+    fade.follows(cuts, count, cut, floor)
+  claim every k in 0..count { unity - Int(cuts[k]) == audio.one_clip_target(start + k) }
   decreases count
 
   if count > 0 {
@@ -154,12 +157,12 @@ proof fn calm_run(
 // The audio is taken to be silent past its end, so any more of it can only lower the targets.
 proof fn more_audio_lowers_targets(audio: Recording, longer: Recording, at: Int) {
   require audio.leads_to(longer)
-  claim longer.target(at) <= audio.target(at)
+  claim longer.one_clip_target(at) <= audio.one_clip_target(at)
   decreases at + 1
 
   if at >= 0 {
     more_audio_lowers_targets(audio, longer, at - 1)
-    rises_slow_down(longer.target(at - 1), audio.target(at - 1), audio.release)
+    rises_slow_down(longer.one_clip_target(at - 1), audio.one_clip_target(at - 1), audio.release)
   }
 }
 
@@ -168,10 +171,10 @@ proof fn stays_harmless(audio: Recording, longer: Recording, at: Int) {
   claim is_harmless(longer, at)
 
   prove every now in at..at + audio.window {
-    risen(longer.target(now - 1), audio.release) <= longer.allowed_by(at)
+    risen(longer.one_clip_target(now - 1), audio.release) <= longer.allowed_by(at)
   } by {
     more_audio_lowers_targets(audio, longer, now - 1)
-    rises_slow_down(longer.target(now - 1), audio.target(now - 1), audio.release)
+    rises_slow_down(longer.one_clip_target(now - 1), audio.one_clip_target(now - 1), audio.release)
   }
 }
 
