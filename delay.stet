@@ -42,7 +42,7 @@ spec fn Delay.holds(self, audio: Recording, from: Int, to: Int) -> Bool {
     slot = if ahead >= 0 { ahead } else { ahead + @capacity }
     0 <= slot < @capacity
       and @samples[slot] == audio.sample(at)
-      and unity - Int(@cuts[slot]) == audio.joined_target(at)
+      and unity - Int(@cuts[slot]) == audio.target(at)
   }
 }
 
@@ -80,9 +80,7 @@ pub spec fn Delay.is_silent(self, length: Int) -> Bool {
 // Takes a sample and its target, and returns the sample that leaves.
 pub inline fn Delay.step(edit self, sample: i32, cut: Cut, audio: ProofOnly<Recording>) -> i32 {
   spec now = old @now.at
-  proved require @follows(audio),
-    sample == audio.sample(now),
-    unity - Int(cut) == audio.joined_target(now)
+  proved require @follows(audio), sample == audio.sample(now), unity - Int(cut) == audio.target(now)
   claim @follows(audio) and @now.at == now + 1
   claim result == audio.output_by_mean(now)
   claim never panics
@@ -99,9 +97,7 @@ pub inline fn Delay.shift(
   audio: ProofOnly<Recording>,
 ) -> (i32, Gain) {
   spec now = old @now.at
-  proved require @follows(audio),
-    sample == audio.sample(now),
-    unity - Int(cut) == audio.joined_target(now)
+  proved require @follows(audio), sample == audio.sample(now), unity - Int(cut) == audio.target(now)
   claim @follows(audio) and @now.at == now + 1
   claim result.0 == audio.delayed(now) and result.1 == audio.mean(now)
   claim never panics
@@ -155,7 +151,7 @@ pub inline fn Delay.step_row(
 
   prove every k in 0..row.size + 1 {
     @samples[oldest + k] == audio.sample(start - @length + k)
-      and unity - Int(@cuts[oldest + k]) == audio.joined_target(start - @length + k)
+      and unity - Int(@cuts[oldest + k]) == audio.target(start - @length + k)
   }
 
   @advance(row.size)
@@ -182,7 +178,7 @@ pub inline fn Delay.step_row(
 }
 
 pub spec fn are_cuts(cuts: [Cut], audio: Recording, start: Int) -> Bool {
-  every k in 0..cuts.size { unity - Int(cuts[k]) == audio.joined_target(start + k) }
+  every k in 0..cuts.size { unity - Int(cuts[k]) == audio.target(start + k) }
 }
 
 inline fn are_all_zero(cuts: [Cut; row.size]) -> Bool {

@@ -108,7 +108,7 @@ pub spec fn Recording.last_join(self) -> Int { @clip_start(@samples.size) }
 pub spec fn Recording.last_clip(self) -> Recording { @clip_from(@last_join()) }
 
 // From a join on, each target is the one that a new limiter would set.
-pub spec fn Recording.joined_target(self, at: Int) -> Int {
+pub spec fn Recording.target(self, at: Int) -> Int {
   opaque
 
   claim 1 <= result <= full
@@ -125,7 +125,7 @@ pub spec fn Recording.total(self, from: Int, to: Int) -> Int {
   claim if from <= to { to - from <= result <= (to - from) * full }
   decreases to - from
 
-  if from >= to { 0 } else { @total(from, to - 1) + @joined_target(to - 1) }
+  if from >= to { 0 } else { @total(from, to - 1) + @target(to - 1) }
 }
 
 // The mean of the last `length` targets.
@@ -180,7 +180,7 @@ pub proof fn leaves_quiet_audio(audio: Recording, at: Int) {
   require every earlier in 0..at + 1 { audio.level(earlier) <= audio.ceiling }
   claim audio.output_by_mean(at) == audio.delayed(at)
 
-  prove every earlier in at + 1 - audio.length..at + 1 { audio.joined_target(earlier) == full } by {
+  prove every earlier in at + 1 - audio.length..at + 1 { audio.target(earlier) == full } by {
     start = audio.clip_start(earlier)
     quiet_target_is_full(audio.clip_from(start), earlier - start)
   }
@@ -195,7 +195,7 @@ pub proof fn mean_recovers(audio: Recording, at: Int) {
 
   claim audio.output_by_mean(at) == audio.delayed(at) and audio.mean(at) == full
 
-  prove every earlier in at - look_ahead..at + 1 { audio.joined_target(earlier) == full } by {
+  prove every earlier in at - look_ahead..at + 1 { audio.target(earlier) == full } by {
     (start, calm) = (audio.clip_start(earlier), earlier - 22 * audio.release)
     cut_after_releases(audio.clip_from(start), calm - start, 22)
   }

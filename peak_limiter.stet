@@ -202,7 +202,7 @@ spec fn is_output(block: [i32], audio: Recording, start: Int, to: Int) -> Bool {
 }
 
 spec fn is_ramped_output(block: [i32], audio: Recording, start: Int, to: Int) -> Bool {
-  every k in 0..min(to, block.size) { block[k] == audio.ramped_output(start + k) }
+  every k in 0..min(to, block.size) { block[k] == audio.output(start + k) }
 }
 
 fn Stages.process_singly(edit self, edit block: [i32], audio: ProofOnly<Recording>) {
@@ -272,7 +272,7 @@ simd fn Stages.process_rows(edit self, edit block: [i32], audio: ProofOnly<Recor
 
       @targets.step_row(block[at..at + row.size], edit @cuts, proof_only(audio.last_clip()))
       prove every k in 0..row.size {
-        gain.unity - Int(@cuts[k]) == audio.joined_target(start + at + k)
+        gain.unity - Int(@cuts[k]) == audio.target(start + at + k)
       } by {
         model.in_last_clip(audio, start + at + k)
       }

@@ -30,7 +30,7 @@ pub fn blocks_make_no_difference(limiter: Limiter, audio: [i32], sizes: [Size]) 
     in_blocks.process(edit cut_up[at..end])
     prove in_blocks.heard == limiter.heard + audio[..end]
     prove every k in at..end { cut_up[k] == whole[k] } by {
-      model.ramp_ignores_the_future(
+      model.ignores_the_future(
         recording(in_blocks.heard, limiter.joins, limiter.settings),
         all,
         limiter.heard.size + k,
@@ -64,7 +64,7 @@ pub fn limited(input: [i32], settings: Settings) -> List<i32> {
   output.extend(tail)
   prove every at in 0..output.size { output[at] == all.output_by_mean(at) } by {
     if at < input.size {
-      model.ramp_ignores_the_future(recording(input, [], settings), all, at)
+      model.ignores_the_future(recording(input, [], settings), all, at)
     }
 
     model.needs_no_ramp(all, at)
@@ -119,12 +119,12 @@ pub fn process_after_joins(edit limiter: Limiter, edit block: [i32]) {
   // No sample is dropped or added. Each is scaled by a gain that never turns it up, and never
   // jumps.
   claim every k in 0..block.size {
-    (gain, before) = (all.ramped_gain(start + k), all.ramped_gain(start + k - 1))
+    (gain, before) = (all.gain(start + k), all.gain(start + k - 1))
     block[k] == model.scaled(all.sample(start + k - delay), gain)
       and 0 <= gain <= model.full
       and (gain - before).abs() <= model.full.ceil_div(delay + 1)
   } by {
-    model.ramp_never_jumps(all, start + k)
+    model.never_jumps(all, start + k)
   }
 
   // That gain is the mean, unless the mean would leave a sample nearby over the ceiling.

@@ -24,7 +24,7 @@ pub type Ramp {
 
 // Whether this is where the model says it should be, having taken `audio` up to `now`.
 pub spec fn Ramp.follows(self, audio: Recording, now: Int) -> Bool {
-  (join, latest) = (audio.last_join(), audio.ramped_gain(now - 1))
+  (join, latest) = (audio.last_join(), audio.gain(now - 1))
   @ceiling == audio.ceiling
     and @slope == audio.slope()
     and @cuts.size == audio.length - 1
@@ -60,7 +60,7 @@ pub fn Ramp.plan(
   claim @follows(audio, now)
   claim never panics
 
-  proof model.ramp_ignores_the_future(before, audio, now - 1)
+  proof model.ignores_the_future(before, audio, now - 1)
   var highest: Gain = unity
   for age in 0..@cuts.size {
     invariant highest >= 1 and highest == audio.way_down(now - age, now)
@@ -86,7 +86,7 @@ pub fn Ramp.step(
   now: ProofOnly<Place>,
 ) -> Gain {
   proved require @follows(audio, now.at), now.at < audio.samples.size, mean == audio.mean(now.at)
-  claim @follows(audio, now.at + 1) and result == audio.ramped_gain(now.at)
+  claim @follows(audio, now.at + 1) and result == audio.gain(now.at)
 
   proof model.same_clip(audio, now.at, audio.samples.size)
   proof model.mean_never_jumps(audio, now.at)

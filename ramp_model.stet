@@ -36,7 +36,7 @@ pub spec fn Recording.way_down(self, from: Int, to: Int) -> Int {
 }
 
 // The mean, unless the gain is on its way down to a sample of an earlier clip, or back up from one.
-pub spec fn Recording.ramped_gain(self, at: Int) -> Int {
+pub spec fn Recording.gain(self, at: Int) -> Int {
   opaque
 
   claim 0 <= result <= @mean(at)
@@ -44,10 +44,10 @@ pub spec fn Recording.ramped_gain(self, at: Int) -> Int {
 
   if at < 0 { return @mean(at) }
   down = @way_down(at + 1 - @length, @clip_start(at))
-  min(@mean(at), min(down, @ramped_gain(at - 1) + @slope()))
+  min(@mean(at), min(down, @gain(at - 1) + @slope()))
 }
 
-pub spec fn Recording.ramped_output(self, at: Int) -> Int { scaled(@delayed(at), @ramped_gain(at)) }
+pub spec fn Recording.output(self, at: Int) -> Int { scaled(@delayed(at), @gain(at)) }
 
 // Whether the mean alone keeps every sample within the ceiling, for a look-ahead on either side.
 pub spec fn Recording.is_mean_safe_near(self, at: Int) -> Bool {
@@ -57,16 +57,16 @@ pub spec fn Recording.is_mean_safe_near(self, at: Int) -> Bool {
 // No sample comes out louder than the ceiling.
 pub proof fn stays_under_ceiling(audio: Recording, at: Int) {
   require audio.has_own_levels(), at >= 0
-  claim -audio.ceiling <= audio.ramped_output(at) <= audio.ceiling
+  claim -audio.ceiling <= audio.output(at) <= audio.ceiling
 
   gets_down_in_time(audio, at, at + 1 - audio.length)
-  safe_is_exact(audio.delayed(at), audio.ramped_gain(at), audio.ceiling)
+  safe_is_exact(audio.delayed(at), audio.gain(at), audio.ceiling)
 }
 
 // With no join, the gain is just the mean.
 pub proof fn needs_no_ramp(audio: Recording, at: Int) {
   require audio.joins.size == 0
-  claim audio.ramped_gain(at) == audio.mean(at)
+  claim audio.gain(at) == audio.mean(at)
   decreases at + 1
 
   if at >= 0 { needs_no_ramp(audio, at - 1) }
@@ -77,9 +77,9 @@ pub proof fn needs_no_ramp(audio: Recording, at: Int) {
 // ramp only reaches a look-ahead to either side of that sample.
 pub proof fn only_ramps_when_needed(audio: Recording, at: Int) {
   require audio.is_mean_safe_near(at)
-  claim audio.ramped_gain(at) == audio.mean(at)
+  claim audio.gain(at) == audio.mean(at)
 
-  if audio.ramped_gain(at) < audio.mean(at) {
+  if audio.gain(at) < audio.mean(at) {
     peak_at = cause(audio, at)
     cause_sets_ramp(audio, at)
     if (peak_at - at).abs() < audio.length {
@@ -91,9 +91,9 @@ pub proof fn only_ramps_when_needed(audio: Recording, at: Int) {
 }
 
 // A ramp moves the gain no faster than the mean can.
-pub proof fn ramp_never_jumps(audio: Recording, at: Int) {
+pub proof fn never_jumps(audio: Recording, at: Int) {
   require audio.has_own_levels()
-  claim (audio.ramped_gain(at) - audio.ramped_gain(at - 1)).abs() <= full.ceil_div(audio.length)
+  claim (audio.gain(at) - audio.gain(at - 1)).abs() <= full.ceil_div(audio.length)
 
   (from, start) = (at + 1 - audio.length, audio.clip_start(at))
   mean_never_jumps(audio, at)
@@ -104,15 +104,15 @@ pub proof fn ramp_never_jumps(audio: Recording, at: Int) {
 }
 
 // What has come out doesn't depend on later audio, or on later joins.
-pub proof fn ramp_ignores_the_future(audio: Recording, longer: Recording, at: Int) {
+pub proof fn ignores_the_future(audio: Recording, longer: Recording, at: Int) {
   require audio.leads_to(longer), at < audio.samples.size
-  claim longer.mean(at) == audio.mean(at) and longer.ramped_gain(at) == audio.ramped_gain(at)
-  claim longer.ramped_output(at) == audio.ramped_output(at)
+  claim longer.mean(at) == audio.mean(at) and longer.gain(at) == audio.gain(at)
+  claim longer.output(at) == audio.output(at)
   decreases at + 1
 
   same_total(audio, longer, at + 1 - audio.length, at + 1)
   if at >= 0 {
-    ramp_ignores_the_future(audio, longer, at - 1)
+    ignores_the_future(audio, longer, at - 1)
     same_way_down(audio, longer, at + 1 - audio.length, audio.clip_start(at))
   }
 }

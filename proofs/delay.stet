@@ -10,10 +10,8 @@ pub proof fn Delay.follows_longer(self, audio: Recording, longer: Recording) {
   claim @follows(longer)
 
   model.same_total(audio, longer, @now.at - @length, @now.at)
-  prove every at in @now.at - @length..@now.at {
-    longer.joined_target(at) == audio.joined_target(at)
-  } by {
-    model.same_joined_target(audio, longer, at)
+  prove every at in @now.at - @length..@now.at { longer.target(at) == audio.target(at) } by {
+    model.same_target(audio, longer, at)
   }
 }
 

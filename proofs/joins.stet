@@ -19,7 +19,7 @@ pub proof fn same_clip(audio: Recording, earlier: Int, at: Int) {
 pub proof fn in_last_clip(audio: Recording, at: Int) {
   require audio.last_join() <= at <= audio.samples.size
   claim audio.last_clip().level(at - audio.last_join()) == audio.level(at)
-  claim audio.last_clip().one_clip_target(at - audio.last_join()) == audio.joined_target(at)
+  claim audio.last_clip().one_clip_target(at - audio.last_join()) == audio.target(at)
 
   same_clip(audio, at, audio.samples.size)
 }
@@ -33,9 +33,9 @@ pub proof fn last_clip_goes_on(audio: Recording, longer: Recording) {
   same_clip(longer, audio.samples.size, longer.samples.size)
 }
 
-pub proof fn same_joined_target(audio: Recording, longer: Recording, at: Int) {
+pub proof fn same_target(audio: Recording, longer: Recording, at: Int) {
   require audio.leads_to(longer), at < audio.samples.size
-  claim longer.joined_target(at) == audio.joined_target(at)
+  claim longer.target(at) == audio.target(at)
 
   start = audio.clip_start(at)
   same_one_clip_target(audio.clip_from(start), longer.clip_from(start), at - start)
@@ -78,14 +78,14 @@ proof fn mean_is_near(total: Int, length: Int, others: Int, low: Int) {
 // The gain can always get down in time for each sample in the delay, even if a join comes next.
 proof fn gets_down_in_time(audio: Recording, at: Int, peak_at: Int) {
   require audio.has_own_levels(), at >= 0, at - audio.length < peak_at <= at
-  claim audio.ramped_gain(at) <= in_time_for(audio, at, peak_at)
+  claim audio.gain(at) <= in_time_for(audio, at, peak_at)
 
   (from, start, low) = (at + 1 - audio.length, audio.clip_start(at), audio.allowed_by(peak_at))
   if peak_at < start {
     way_down_is_in_time(audio, from, start, peak_at)
   } else {
     // The sample has been in the window for each target since it came in.
-    prove every later in peak_at..at + 1 { audio.joined_target(later) <= low } by {
+    prove every later in peak_at..at + 1 { audio.target(later) <= low } by {
       same_clip(audio, later, at)
       clip_at(audio, start, peak_at)
     }
@@ -122,9 +122,7 @@ spec fn cause(audio: Recording, at: Int) -> Int {
   decreases at + 1
 
   (from, start) = (at + 1 - audio.length, audio.clip_start(at))
-  if at >= 0 and audio.ramped_gain(at) != audio.way_down(from, start) {
-    return cause(audio, at - 1)
-  }
+  if at >= 0 and audio.gain(at) != audio.way_down(from, start) { return cause(audio, at - 1) }
 
   steepest(audio, from, start) + audio.length - 1
 }
@@ -134,16 +132,16 @@ spec fn cause(audio: Recording, at: Int) -> Int {
 proof fn cause_sets_ramp(audio: Recording, at: Int) {
   spec peak_at = cause(audio, at)
 
-  require audio.ramped_gain(at) < audio.mean(at)
+  require audio.gain(at) < audio.mean(at)
 
   claim peak_at + 1 - audio.length < audio.clip_start(at)
-  claim audio.ramped_gain(at)
+  claim audio.gain(at)
     >= safe(audio.delayed(peak_at), audio.ceiling) + (peak_at - at).abs() * audio.slope()
 
   decreases at + 1
 
   (from, start) = (at + 1 - audio.length, audio.clip_start(at))
-  if audio.ramped_gain(at) == audio.way_down(from, start) {
+  if audio.gain(at) == audio.way_down(from, start) {
     steepest_sets_way_down(audio, from, start)
   } else {
     mean_never_jumps(audio, at)
@@ -157,9 +155,9 @@ pub proof fn ramp_is_near_a_peak(audio: Recording, at: Int) {
     audio.sample(near).abs() <= audio.ceiling
   }
 
-  claim audio.ramped_gain(at) == audio.mean(at)
+  claim audio.gain(at) == audio.mean(at)
 
-  if audio.ramped_gain(at) < audio.mean(at) { cause_sets_ramp(audio, at) }
+  if audio.gain(at) < audio.mean(at) { cause_sets_ramp(audio, at) }
 }
 
 // Once its targets are all from the last clip, a sum is what that clip would have by itself.

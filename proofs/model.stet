@@ -6,7 +6,7 @@ pub proof fn target_is_allowed(audio: Recording, from: Int, at: Int) {
 }
 
 pub proof fn total_is_between(audio: Recording, from: Int, to: Int, low: Int, high: Int) {
-  require from <= to, every at in from..to { low <= audio.joined_target(at) <= high }
+  require from <= to, every at in from..to { low <= audio.target(at) <= high }
   claim (to - from) * low <= audio.total(from, to) <= (to - from) * high
   decreases to - from
 
@@ -16,7 +16,7 @@ pub proof fn total_is_between(audio: Recording, from: Int, to: Int, low: Int, hi
 pub proof fn total_slides(audio: Recording, from: Int, to: Int) {
   require from <= to
   claim audio.total(from + 1, to + 1)
-    == audio.total(from, to) - audio.joined_target(from) + audio.joined_target(to)
+    == audio.total(from, to) - audio.target(from) + audio.target(to)
   decreases to - from
 
   if from < to { total_slides(audio, from, to - 1) }
@@ -126,14 +126,13 @@ pub proof fn same_total(audio: Recording, longer: Recording, from: Int, to: Int)
 
   if from < to {
     same_total(audio, longer, from, to - 1)
-    same_joined_target(audio, longer, to - 1)
+    same_target(audio, longer, to - 1)
   }
 }
 
 // While the targets are at most `high`, so is the gain, and it moves in steps as much smaller.
 pub proof fn mean_drifts(audio: Recording, from: Int, to: Int, high: Int) {
-  require from <= to,
-    every at in from + 1 - audio.length..to + 1 { audio.joined_target(at) <= high }
+  require from <= to, every at in from + 1 - audio.length..to + 1 { audio.target(at) <= high }
   claim audio.mean(from) <= high and audio.mean(to) <= high
   claim (audio.mean(to) - audio.mean(from)).abs() <= (to - from) * high.ceil_div(audio.length)
   decreases to - from
@@ -145,16 +144,14 @@ pub proof fn mean_drifts(audio: Recording, from: Int, to: Int, high: Int) {
 }
 
 proof fn mean_steps(audio: Recording, at: Int, high: Int) {
-  require audio.joined_target(at) <= high, audio.joined_target(at - audio.length) <= high
+  require audio.target(at) <= high, audio.target(at - audio.length) <= high
   claim (audio.mean(at) - audio.mean(at - 1)).abs() <= high.ceil_div(audio.length)
 
   total_slides(audio, at - audio.length, at)
 }
 
 pub proof fn mean_is_between(audio: Recording, at: Int, low: Int, high: Int) {
-  require every earlier in at + 1 - audio.length..at + 1 {
-    low <= audio.joined_target(earlier) <= high
-  }
+  require every earlier in at + 1 - audio.length..at + 1 { low <= audio.target(earlier) <= high }
 
   claim low <= audio.mean(at) <= high
 }

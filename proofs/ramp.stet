@@ -5,14 +5,14 @@ pub proof fn Ramp.follows_longer(self, audio: Recording, longer: Recording) {
   require longer.last_join() == audio.last_join()
   claim @follows(longer, audio.samples.size)
 
-  model.ramp_ignores_the_future(audio, longer, audio.samples.size - 1)
+  model.ignores_the_future(audio, longer, audio.samples.size - 1)
 }
 
 // A ramp that's over needs no more steps.
 pub proof fn Ramp.stays_over(self, audio: Recording, from: Int, to: Int) {
   require @follows(audio, from), not @is_active(), from <= to <= audio.samples.size
   claim @follows(audio, to)
-  claim every at in from..to { audio.ramped_gain(at) == audio.mean(at) }
+  claim every at in from..to { audio.gain(at) == audio.mean(at) }
   decreases to - from
 
   if from < to {
