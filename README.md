@@ -246,8 +246,8 @@ Proved of `Limiter`, with or without joins:
 - A clip comes out as it would from a new limiter, except at its ends. Its first `look_ahead`
   samples can differ, but only if one of the `look_ahead` before the join passes the ceiling. Its
   last `look_ahead` can differ if another join follows.
-- The output is exactly what model.stet and ramp_model.stet describe. They spell out the targets,
-  the mean and the ramp, and share no code with the real limiter.
+- The output is exactly what model.stet describes. It spells out the targets, the mean and the
+  ramp, and shares no code with the real limiter.
 
 Proved of the meter and the delivery limiter:
 - The meter's readings are exactly those of true_peak.stet, which spells out "The meter" above.

@@ -63,7 +63,7 @@ pub spec fn Episode.track(self, channel: Int) -> Recording {
   }
 }
 
-// The sample that leaves as the one at `at` comes in.
+// The sample that leaves as the one at `at` comes in. With no joins, a track's gain is its mean.
 pub spec fn Episode.output(self, at: Int) -> Int {
   opaque
   @track(at % @channels).output_by_mean(at / @channels)

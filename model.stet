@@ -1,7 +1,16 @@
 // What the limiter should give back, as README.md describes it. This is only for proofs, and shares
 // no code with the real one.
+//
+// The answer is `Recording.output`, and these are the steps toward it:
+// 1. `one_clip_target` is what the target would be if there were no joins.
+// 2. `target` starts that again at each join.
+// 3. `mean` is the mean of the latest targets.
+// 4. `gain` is the mean, or a ramp below it where a join would leave a sample over the ceiling.
+// 5. `output` is the delayed sample, scaled by that gain.
+//
+// The lemmas here are about the answer. Those about the steps are in proofs/.
 
-part ramp_model, proofs/model, proofs/joins
+part proofs/model, proofs/joins
 
 import ./queue { Place }
 
@@ -137,6 +146,50 @@ pub spec fn Recording.mean(self, at: Int) -> Int {
   @total(at + 1 - @length, at + 1) / @length
 }
 
+// The largest gain that leaves a sample within the ceiling once it's rounded.
+pub spec fn safe(sample: Int, ceiling: Int) -> Int {
+  opaque
+
+  require ceiling >= 1
+  claim 0 <= result <= full
+  claim if sample.abs() <= ceiling { result == full }
+
+  if sample.abs() <= ceiling { return full }
+  limit = ceiling * full + full / 2
+  if sample > 0 { (limit - 1) / sample } else { limit / -sample }
+}
+
+// The most that the gain may move from one sample to the next.
+pub spec fn Recording.slope(self) -> Int {
+  claim 1 <= result <= full
+
+  full.ceil_div(@length)
+}
+
+// The highest gain for the sample at `from` that can get down in time for each one up to `to`.
+pub spec fn Recording.way_down(self, from: Int, to: Int) -> Int {
+  opaque
+
+  claim 0 <= result <= full
+  claim if from >= to or to <= 0 { result == full }
+  decreases to - from
+
+  if from >= to { return full }
+  min(safe(@sample(from), @ceiling), @way_down(from + 1, to) + @slope())
+}
+
+// The mean, unless the gain is on its way down to a sample of an earlier clip, or back up from one.
+pub spec fn Recording.gain(self, at: Int) -> Int {
+  opaque
+
+  claim 0 <= result <= @mean(at)
+  decreases at + 1
+
+  if at < 0 { return @mean(at) }
+  down = @way_down(at + 1 - @length, @clip_start(at))
+  min(@mean(at), min(down, @gain(at - 1) + @slope()))
+}
+
 // Rounds to the nearest, and a half up.
 pub spec fn scaled(sample: Int, gain: Int) -> Int {
   opaque
@@ -146,8 +199,17 @@ pub spec fn scaled(sample: Int, gain: Int) -> Int {
 // The sample that leaves as the one at `at` comes in.
 pub spec fn Recording.delayed(self, at: Int) -> i32 { @sample(at + 1 - @length) }
 
-// What the mean alone would give back. ramp_model.stet adds what a join needs.
+// The answer: what the limiter gives back as the sample at `at` comes in.
+pub spec fn Recording.output(self, at: Int) -> Int { scaled(@delayed(at), @gain(at)) }
+
+// What the mean alone would give back. That's the output if there's no join, as in a delivery, but
+// near a join it can pass the ceiling.
 pub spec fn Recording.output_by_mean(self, at: Int) -> Int { scaled(@delayed(at), @mean(at)) }
+
+// Whether the mean alone keeps every sample within the ceiling, for a look-ahead on either side.
+pub spec fn Recording.is_mean_safe_near(self, at: Int) -> Bool {
+  every near in at + 1 - @length..at + @length { -@ceiling <= @output_by_mean(near) <= @ceiling }
+}
 
 // Whether each level is just its sample's magnitude, as it is in the one-channel limiter.
 pub spec fn Recording.has_own_levels(self) -> Bool {
@@ -170,48 +232,65 @@ pub spec fn Recording.leads_to(self, longer: Recording) -> Bool {
     and every at in 0..@samples.size { @joins.has(Place { at }) == longer.joins.has(Place { at }) }
 }
 
-// No sample is turned up or flipped.
-pub proof fn mean_only_turns_down(audio: Recording, at: Int) {
-  claim min(audio.delayed(at), 0) <= audio.output_by_mean(at) <= max(audio.delayed(at), 0)
+// No sample comes out louder than the ceiling.
+pub proof fn stays_under_ceiling(audio: Recording, at: Int) {
+  require audio.has_own_levels(), at >= 0
+  claim -audio.ceiling <= audio.output(at) <= audio.ceiling
+
+  gets_down_in_time(audio, at, at + 1 - audio.length)
+  safe_is_exact(audio.delayed(at), audio.gain(at), audio.ceiling)
 }
 
-// Until a level passes the ceiling, the audio is only delayed.
-pub proof fn leaves_quiet_audio(audio: Recording, at: Int) {
-  require every earlier in 0..at + 1 { audio.level(earlier) <= audio.ceiling }
-  claim audio.output_by_mean(at) == audio.delayed(at)
+// With no join, the gain is just the mean.
+pub proof fn needs_no_ramp(audio: Recording, at: Int) {
+  require audio.joins.size == 0
+  claim audio.gain(at) == audio.mean(at)
+  decreases at + 1
 
-  prove every earlier in at + 1 - audio.length..at + 1 { audio.target(earlier) == full } by {
-    start = audio.clip_start(earlier)
-    quiet_target_is_full(audio.clip_from(start), earlier - start)
-  }
+  if at >= 0 { needs_no_ramp(audio, at - 1) }
+  mean_never_jumps(audio, at)
 }
 
-// Once the last peak is far enough behind, the audio is only delayed again. Each release leaves at
-// most 3/8 of a cut, so 22 of them use up its 31 bits.
-pub proof fn mean_recovers(audio: Recording, at: Int) {
-  spec look_ahead = audio.length - 1
+// Nor does a join call for a ramp, unless the mean would leave a sample over the ceiling. Then the
+// ramp only reaches a look-ahead to either side of that sample.
+pub proof fn only_ramps_when_needed(audio: Recording, at: Int) {
+  require audio.is_mean_safe_near(at)
+  claim audio.gain(at) == audio.mean(at)
 
-  require audio.is_quiet(at + 2 - audio.window - look_ahead - 22 * audio.release, at + 1)
-
-  claim audio.output_by_mean(at) == audio.delayed(at) and audio.mean(at) == full
-
-  prove every earlier in at - look_ahead..at + 1 { audio.target(earlier) == full } by {
-    (start, calm) = (audio.clip_start(earlier), earlier - 22 * audio.release)
-    cut_after_releases(audio.clip_from(start), calm - start, 22)
+  if audio.gain(at) < audio.mean(at) {
+    peak_at = cause(audio, at)
+    cause_sets_ramp(audio, at)
+    if (peak_at - at).abs() < audio.length {
+      // The mean is low enough there, and can't have moved any faster than the ramp.
+      safe_is_exact(audio.delayed(peak_at), audio.mean(peak_at), audio.ceiling)
+      mean_drifts(audio, min(at, peak_at), max(at, peak_at), full)
+    }
   }
 }
 
 // From one sample to the next, the gain moves by at most 1/`length` of full gain, rounded up.
-pub proof fn mean_never_jumps(audio: Recording, at: Int) {
-  claim (audio.mean(at) - audio.mean(at - 1)).abs() <= full.ceil_div(audio.length)
+pub proof fn never_jumps(audio: Recording, at: Int) {
+  require audio.has_own_levels()
+  claim (audio.gain(at) - audio.gain(at - 1)).abs() <= full.ceil_div(audio.length)
 
-  total_slides(audio, at - audio.length, at)
+  (from, start) = (at + 1 - audio.length, audio.clip_start(at))
+  mean_never_jumps(audio, at)
+  if audio.way_down(from, start) < full {
+    steepest_sets_way_down(audio, from, start)
+    gets_down_in_time(audio, at - 1, steepest(audio, from, start))
+  }
 }
 
-// What has come out doesn't depend on what comes in later.
-pub proof fn mean_ignores_the_future(audio: Recording, longer: Recording, at: Int) {
+// What has come out doesn't depend on later audio, or on later joins.
+pub proof fn ignores_the_future(audio: Recording, longer: Recording, at: Int) {
   require audio.leads_to(longer), at < audio.samples.size
-  claim longer.output_by_mean(at) == audio.output_by_mean(at)
+  claim longer.mean(at) == audio.mean(at) and longer.gain(at) == audio.gain(at)
+  claim longer.output(at) == audio.output(at)
+  decreases at + 1
 
   same_total(audio, longer, at + 1 - audio.length, at + 1)
+  if at >= 0 {
+    ignores_the_future(audio, longer, at - 1)
+    same_way_down(audio, longer, at + 1 - audio.length, audio.clip_start(at))
+  }
 }

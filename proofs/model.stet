@@ -1,3 +1,5 @@
+// What's true of the targets and their mean, which are steps toward the model's answer.
+
 part of model
 
 pub proof fn target_is_allowed(audio: Recording, from: Int, at: Int) {
@@ -130,7 +132,7 @@ pub proof fn same_total(audio: Recording, longer: Recording, from: Int, to: Int)
   }
 }
 
-// While the targets are at most `high`, so is the gain, and it moves in steps as much smaller.
+// While the targets are at most `high`, so is their mean, and it moves in steps as much smaller.
 pub proof fn mean_drifts(audio: Recording, from: Int, to: Int, high: Int) {
   require from <= to, every at in from + 1 - audio.length..to + 1 { audio.target(at) <= high }
   claim audio.mean(from) <= high and audio.mean(to) <= high
@@ -167,4 +169,50 @@ pub proof fn one_clip_target_is_at_least(audio: Recording, at: Int, low: Int) {
   decreases at + 1
 
   if at >= 0 { one_clip_target_is_at_least(audio, at - 1, low) }
+}
+
+// The mean turns no sample up, and flips none.
+pub proof fn mean_only_turns_down(audio: Recording, at: Int) {
+  claim min(audio.delayed(at), 0) <= audio.output_by_mean(at) <= max(audio.delayed(at), 0)
+}
+
+// Until a level passes the ceiling, the audio is only delayed.
+pub proof fn leaves_quiet_audio(audio: Recording, at: Int) {
+  require every earlier in 0..at + 1 { audio.level(earlier) <= audio.ceiling }
+  claim audio.output_by_mean(at) == audio.delayed(at)
+
+  prove every earlier in at + 1 - audio.length..at + 1 { audio.target(earlier) == full } by {
+    start = audio.clip_start(earlier)
+    quiet_target_is_full(audio.clip_from(start), earlier - start)
+  }
+}
+
+// Once the last peak is far enough behind, the mean is full again. Each release leaves at most 3/8
+// of a cut, so 22 of them use up its 31 bits.
+pub proof fn mean_recovers(audio: Recording, at: Int) {
+  spec look_ahead = audio.length - 1
+
+  require audio.is_quiet(at + 2 - audio.window - look_ahead - 22 * audio.release, at + 1)
+
+  claim audio.output_by_mean(at) == audio.delayed(at) and audio.mean(at) == full
+
+  prove every earlier in at - look_ahead..at + 1 { audio.target(earlier) == full } by {
+    (start, calm) = (audio.clip_start(earlier), earlier - 22 * audio.release)
+    cut_after_releases(audio.clip_from(start), calm - start, 22)
+  }
+}
+
+// From one sample to the next, the mean moves by at most 1/`length` of full gain, rounded up.
+pub proof fn mean_never_jumps(audio: Recording, at: Int) {
+  claim (audio.mean(at) - audio.mean(at - 1)).abs() <= full.ceil_div(audio.length)
+
+  total_slides(audio, at - audio.length, at)
+}
+
+// What the mean has given back doesn't depend on what comes in later.
+pub proof fn mean_ignores_the_future(audio: Recording, longer: Recording, at: Int) {
+  require audio.leads_to(longer), at < audio.samples.size
+  claim longer.output_by_mean(at) == audio.output_by_mean(at)
+
+  same_total(audio, longer, at + 1 - audio.length, at + 1)
 }
