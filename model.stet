@@ -206,6 +206,11 @@ pub spec fn Recording.output(self, at: Int) -> Int { scaled(@delayed(at), @gain(
 // near a join it can pass the ceiling.
 pub spec fn Recording.output_by_mean(self, at: Int) -> Int { scaled(@delayed(at), @mean(at)) }
 
+// Whether the gain is just the mean, from `from` up to `to`.
+pub spec fn Recording.has_no_ramp(self, from: Int, to: Int) -> Bool {
+  every at in from..to { @gain(at) == @mean(at) }
+}
+
 // Whether the mean alone keeps every sample within the ceiling, for a look-ahead on either side.
 pub spec fn Recording.is_mean_safe_near(self, at: Int) -> Bool {
   every near in at + 1 - @length..at + @length { -@ceiling <= @output_by_mean(near) <= @ceiling }

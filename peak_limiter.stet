@@ -103,7 +103,7 @@ pub fn Limiter.new(settings: Settings) -> Limiter {
 pub fn Limiter.process(edit self, edit block: [i32]) {
   claim @heard == old @heard + old block and @settings == old @settings
   claim @joins == old @joins
-  claim is_ramped_output(block, recording(@heard, @joins, @settings), old @heard.size, block.size)
+  claim is_output(block, recording(@heard, @joins, @settings), old @heard.size, block.size)
   claim every sample in block { -@settings.ceiling <= sample <= @settings.ceiling }
   claim never panics
   claim terminates
@@ -142,7 +142,7 @@ pub fn Limiter.process(edit self, edit block: [i32]) {
 pub fn Limiter.drain(edit self, edit block: [i32]) {
   claim @heard == old @heard + List.filled(block.size, i32(0)) and @settings == old @settings
   claim @joins == old @joins
-  claim is_ramped_output(block, recording(@heard, @joins, @settings), old @heard.size, block.size)
+  claim is_output(block, recording(@heard, @joins, @settings), old @heard.size, block.size)
   claim every sample in block { -@settings.ceiling <= sample <= @settings.ceiling }
   claim never panics
   claim terminates
@@ -198,16 +198,13 @@ spec fn is_input(block: [i32], audio: Recording, start: Int, from: Int) -> Bool 
 }
 
 spec fn is_output(block: [i32], audio: Recording, start: Int, to: Int) -> Bool {
-  every k in 0..min(to, block.size) { block[k] == audio.output_by_mean(start + k) }
-}
-
-spec fn is_ramped_output(block: [i32], audio: Recording, start: Int, to: Int) -> Bool {
   every k in 0..min(to, block.size) { block[k] == audio.output(start + k) }
 }
 
 fn Stages.process_singly(edit self, edit block: [i32], audio: ProofOnly<Recording>) {
   spec start = old @now()
   proved require @follows(audio, start), is_input(block, audio, start, 0)
+  proved require audio.has_no_ramp(start, start + block.size)
   claim @follows(audio, start + block.size) and is_output(block, audio, start, block.size)
   claim never panics
 
@@ -227,7 +224,7 @@ fn Stages.process_after_join(edit self, edit block: [i32], audio: ProofOnly<Reco
     @ramp.follows(audio, start),
     is_input(block, audio, start, 0)
   claim @follows(audio, start + block.size) and @ramp.follows(audio, start + block.size)
-  claim is_ramped_output(block, audio, start, block.size)
+  claim is_output(block, audio, start, block.size)
   claim never panics
 
   var at: Size = 0
@@ -235,7 +232,7 @@ fn Stages.process_after_join(edit self, edit block: [i32], audio: ProofOnly<Reco
     invariant at <= block.size and @follows(audio, start + at) and is_input(block, audio, start, at)
 
     // The ramp keeps pace, and the samples so far are the model's.
-    invariant @ramp.follows(audio, start + at) and is_ramped_output(block, audio, start, at)
+    invariant @ramp.follows(audio, start + at) and is_output(block, audio, start, at)
 
     proof model.in_last_clip(audio, start + at)
     cut = @targets.step(block[at].abs(), proof_only(audio.last_clip()))
@@ -256,6 +253,7 @@ const samples_per_cache_line = 16
 simd fn Stages.process_rows(edit self, edit block: [i32], audio: ProofOnly<Recording>) {
   spec start = old @now()
   proved require @follows(audio, start), is_input(block, audio, start, 0)
+  proved require audio.has_no_ramp(start, start + block.size)
   claim @follows(audio, start + block.size) and is_output(block, audio, start, block.size)
   claim never panics
 

@@ -12,7 +12,7 @@ pub proof fn Ramp.follows_longer(self, audio: Recording, longer: Recording) {
 pub proof fn Ramp.stays_over(self, audio: Recording, from: Int, to: Int) {
   require @follows(audio, from), not @is_active(), from <= to <= audio.samples.size
   claim @follows(audio, to)
-  claim every at in from..to { audio.gain(at) == audio.mean(at) }
+  claim audio.has_no_ramp(from, to)
   decreases to - from
 
   if from < to {
