@@ -16,8 +16,8 @@ import ./delay { Delay }
 import ./episode { Episode }
 import ./gain { Cut, Level, unity }
 import ./meter { Reading, TruePeakMeter }
-import ./peak_limiter { Ceiling, LookAhead, Release }
 import ./queue { Place }
+import ./settings { Ceiling, LookAhead, Release }
 import ./targets { Targets }
 import ./true_peak
 

@@ -31,6 +31,7 @@ import ./model { Recording }
 import ./queue
 import ./ramp { Ramp }
 import ./row
+import ./settings
 import ./sliding_max
 import ./targets { Targets }
 
@@ -42,13 +43,9 @@ pub type DeliveryCeiling = delivery.DeliveryCeiling
 pub type DeliveryLookAhead = delivery.DeliveryLookAhead
 pub type Channels = delivery.Channels
 pub type Place = queue.Place  // This is only for proofs, which use it to say where a join is.
-
-pub type Ceiling = Int where 1 <= it <= i32.max_value()
-
-// The limit, which is over twelve hours at 48 kHz, lets a window's gains add up in an Int.
-pub type LookAhead = Int where 0 <= it < 1 << 31
-
-pub type Release = Int where it >= 1
+pub type Ceiling = settings.Ceiling
+pub type LookAhead = settings.LookAhead
+pub type Release = settings.Release
 
 pub data Settings {
   // Every output sample is between -ceiling and ceiling.
