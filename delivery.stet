@@ -1,6 +1,6 @@
 // Limits the true peak of a finished episode, and turns all its channels down together.
 //
-// It has the same stages as the limiter in peak_limiter.stet. But there's one target for each
+// It has the same stages as the limiter in limiter.stet. But there's one target for each
 // frame, which is set by the highest of its channels' readings, and goes to every channel's delay.
 //
 // A reading covers a sample and the 11 before it, and a frame's highest isn't known until the frame

@@ -2,7 +2,7 @@ import random
 import sim
 import tasks
 import ./demo/speech
-import ./peak_limiter { Limiter, Settings }
+import ./limiter { Limiter, Settings }
 import ./plain
 
 const high = i32.max_value()

@@ -2,8 +2,8 @@
 
 import ./delivery { DeliveryLimiter, DeliverySettings, episode_of }
 import ./episode
+import ./limiter { Limiter, Settings, recording }
 import ./model
-import ./peak_limiter { Limiter, Settings, recording }
 import ./true_peak
 
 // However a limiter has been used so far, it gives the same audio for one long block as for blocks

@@ -115,6 +115,11 @@ pub inline fn Targets.step(edit self, level: Int, audio: ProofOnly<Recording>) -
 
 // Has the same effect as a step for each sample of a row, and puts the targets in the first half of
 // `cuts`. The second half is room to write a whole row from any lane.
+//
+// The code here and in `loud_lanes` takes a magnitude as `samples[k].abs()`, which fits a 32-bit
+// lane. But what's required of a call has to say `Int(samples[k]).abs()`, and the claims match it.
+// An importer's proof only assumes that an i32's `abs` returns, which isn't enough for
+// `must not panic`.
 pub inline fn Targets.step_row(
   edit self,
   samples: [i32],
