@@ -3,13 +3,13 @@
 part proofs/delay
 
 import ./gain { Cut, Gain, unity }
-import ./mean { Divisor, Length, Sum, is_mean, sum_after }
+import ./mean { Divisor, MeanLength, Sum, is_mean, sum_after }
 import ./model { Recording }
 import ./queue { Place }
 import ./row
 
 pub type Delay {
-  length: Length,
+  length: MeanLength,
   divisor: Divisor,  // The length again, in a form that vectors can divide by.
   // Two rings, of the samples and of the targets that were set as they came in. Each has a spare
   // row after its `capacity` slots, so that a row which wraps around can be read in one piece.
@@ -51,7 +51,7 @@ spec fn cuts_before(audio: Recording, at: Int) -> Int {
   audio.length * unity - audio.total(at - audio.length, at)
 }
 
-pub fn Delay.new(length: Length) -> Delay {
+pub fn Delay.new(length: MeanLength) -> Delay {
   claim result.is_silent(length)
 
   // Single steps are several times slower, so even eight hours at 48 kHz has to take rows.

@@ -7,7 +7,7 @@ import ./gain { Cut, unity }
 import ./row
 
 // How many targets are in a mean, which is one more than the delay.
-pub type Length = Int where 1 <= it <= 1 << 31
+pub type MeanLength = Int where 1 <= it <= 1 << 31
 
 // A longer window goes a sample at a time. A remainder of three lengths has to fit a 32-bit lane.
 pub const max_row_length = (1 << 32) / 3
@@ -16,11 +16,11 @@ type Shift = Int where 0 <= it <= 31
 
 // `shift` is the place of the length's top bit, and `reciprocal` is just under 2^(shift + 32) /
 // length.
-pub type Divisor { pub readonly length: Length, shift: Shift, reciprocal: u32 }
+pub type Divisor { pub readonly length: MeanLength, shift: Shift, reciprocal: u32 }
   claim 1 << @shift <= @length < 2 << @shift
   claim 0 < (1 << @shift) * (1 << 32) - @reciprocal * @length <= @length
 
-pub fn Divisor.new(length: Length) -> Divisor {
+pub fn Divisor.new(length: MeanLength) -> Divisor {
   claim result.length == length
   claim never panics
 

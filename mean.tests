@@ -1,10 +1,10 @@
-fn mean_cut(sum: Int, length: Length) -> Cut {
+fn mean_cut(sum: Int, length: MeanLength) -> Cut {
   (divisor, dividend) = (Divisor(length), sum + length - 1)
   divisor.correct(u32(divisor.estimate(dividend)), u32.wrap(dividend), proof_only(dividend))
 }
 
 // A mean is closest to going wrong just before and after it steps up.
-fn is_exact_around(mean: Int, length: Length) -> Bool {
+fn is_exact_around(mean: Int, length: MeanLength) -> Bool {
   [-1, 0, 1].all(offset => {
     sum = (mean * length + offset).clamp(0, (unity - 1) * length)
     mean_cut(sum, length) == sum.ceil_div(length)

@@ -22,7 +22,7 @@
 @./ramp
 =Ramp_is_active#dd25b221 a6abe476 4194304 1b74807d9780000080
 @./release
-=Release_new#adf83198 29509759 32 585b801b748cd22b8cbaeb80
-=Release_next#e7ae34e8 42016b7c 16777216 7cff80
+=ReleaseCurve_new#adf83198 29509759 32 585b801b748cd22b8cbaeb80
+=ReleaseCurve_next#e7ae34e8 42016b7c 16777216 7cff80
 @./sliding_max
 =SlidingMax_push#cc433d22 5d48b6ab 1073741824 10dd8010dd6f4113685b3a6f10dd6f5e186e1b746f00016f00010110dd6fbee06f00000100010100016f5f0c8044e773000080

@@ -9,7 +9,7 @@ part proofs/ramp
 
 import ./delay { Delay }
 import ./gain { Cut, Gain, Level, unity }
-import ./mean { Length }
+import ./mean { MeanLength }
 import ./model { Recording }
 import ./queue { Place }
 
@@ -36,8 +36,7 @@ pub spec fn Ramp.follows(self, audio: Recording, now: Int) -> Bool {
     }
 }
 
-// `length` is how many targets are in a mean.
-pub fn Ramp.new(ceiling: Level, length: Length) -> Ramp {
+pub fn Ramp.new(ceiling: Level, length: MeanLength) -> Ramp {
   spec silence = Recording { samples: [], levels: [], ceiling, window: length, length, release: 1 }
   claim every release: Int {
     if release >= 1 { result.follows(Recording { ..silence, release }, 0) }

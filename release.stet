@@ -8,14 +8,15 @@ import ./gain { Cut, fraction_bits, unity }
 import ./model { risen }
 import ./row
 
-pub type Release {
+// How a cut fades, for one setting of the release.
+pub type ReleaseCurve {
   pub readonly decay: Cut,
   faded_shares: [F32; row.size],  // The share of a cut that has gone after each number of samples.
   pub readonly time: ProofOnly<Int>,
 }
   claim @time >= 1 and @decay == unity - unity.ceil_div(@time)
 
-pub fn Release.new(samples: Int) -> Release {
+pub fn ReleaseCurve.new(samples: Int) -> ReleaseCurve {
   require samples >= 1
   claim result.time == samples
 
@@ -26,11 +27,11 @@ pub fn Release.new(samples: Int) -> Release {
     left *= F64(decay) / F64(unity)
   }
 
-  Release { decay: i32(decay), faded_shares, time: proof_only(samples) }
+  ReleaseCurve { decay: i32(decay), faded_shares, time: proof_only(samples) }
 }
 
 // The cut one sample later.
-pub fn Release.next(self, cut: Cut) -> Cut {
+pub fn ReleaseCurve.next(self, cut: Cut) -> Cut {
   claim unity - Int(result) == gain.recovered(unity - Int(cut), @decay)
   claim unity - Int(result) == risen(unity - Int(cut), @time)
 
@@ -41,7 +42,7 @@ pub fn Release.next(self, cut: Cut) -> Cut {
 
 // Whether each of the first `count` cuts is one step of the release after the one before it, or
 // else is held at `floor`.
-pub spec fn Release.follows(self, cuts: [i32], count: Int, start: Cut, floor: Cut) -> Bool {
+pub spec fn ReleaseCurve.are_steps(self, cuts: [i32], count: Int, start: Cut, floor: Cut) -> Bool {
   count <= cuts.size and every k in 0..count {
     before = if k == 0 { i32(start) } else { cuts[k - 1] }
     before >= 0 and cuts[k] == max(@next(before), floor)
@@ -54,10 +55,10 @@ const min_guessed_decay = gain.decay_for(200)
 
 // Starts `out` with the `count` cuts that follow `cut`, none of which goes below `floor`, and
 // returns the last of them. It may overwrite the rest of `out`.
-pub inline fn Release.fill(self, edit out: [Cut], count: Size, cut: Cut, floor: Cut) -> Cut {
+pub inline fn ReleaseCurve.fill(self, edit out: [Cut], count: Size, cut: Cut, floor: Cut) -> Cut {
   require 1 <= count <= row.size, out.size == row.size
   proved require floor <= cut
-  claim @follows(out, count, cut, floor) and result == out[count - 1]
+  claim @are_steps(out, count, cut, floor) and result == out[count - 1]
   claim never panics
 
   if cut == floor {
@@ -68,7 +69,7 @@ pub inline fn Release.fill(self, edit out: [Cut], count: Size, cut: Cut, floor: 
   if count < min_guessed_count or @decay < min_guessed_decay {
     var latest = cut
     for k in 0..count {
-      invariant @follows(out, k, cut, floor)
+      invariant @are_steps(out, k, cut, floor)
         and max(latest, floor) == if k == 0 { cut } else { out[k - 1] }
 
       latest = @next(latest)
@@ -87,8 +88,8 @@ pub inline fn Release.fill(self, edit out: [Cut], count: Size, cut: Cut, floor: 
 
 // The sums wrap because a wrong guess can be any number. A row is only returned once every lane
 // follows from the one before, and each pass mends at least the first that doesn't.
-inline fn Release.row_after(self, cut: Cut) -> [i32; row.size] {
-  claim @follows(result, row.size, cut, 0)
+inline fn ReleaseCurve.row_after(self, cut: Cut) -> [i32; row.size] {
+  claim @are_steps(result, row.size, cut, 0)
   claim never panics
 
   decay = u32(@decay)
@@ -133,11 +134,11 @@ inline fn Release.row_after(self, cut: Cut) -> [i32; row.size] {
   panic("each pass mends a lane")
 }
 
-spec fn Release.faded(self, cut: Cut, count: Int) -> Cut {
+spec fn ReleaseCurve.faded(self, cut: Cut, count: Int) -> Cut {
   if count <= 0 { cut } else { @next(@faded(cut, count - 1)) }
 }
 
-spec fn Release.are_right(self, falls: [i32], count: Int, cut: Cut) -> Bool {
+spec fn ReleaseCurve.are_right(self, falls: [i32], count: Int, cut: Cut) -> Bool {
   count <= falls.size and every k in 0..count { falls[k] == @faded(cut, k) - @faded(cut, k + 1) }
 }
 
@@ -146,7 +147,7 @@ const rounder: F32 = 12_582_912.0
 const rounder_bits = i32(rounder.bits())
 
 // The first fall is worked out exactly, and the others shrink from it as the curve does.
-inline fn Release.guess_falls(self, cut: Cut) -> [i32; row.size] {
+inline fn ReleaseCurve.guess_falls(self, cut: Cut) -> [i32; row.size] {
   claim never panics
 
   first_fall = cut - @next(cut)

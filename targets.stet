@@ -8,18 +8,19 @@ import ./candidates { Candidates, Tick }
 import ./model { Recording, allowed, risen }
 import ./queue { Entry, Place, covers, is_ordered, is_within, tick_of }
 import ./gain { Cut, Level, unity }
-import ./release { Release }
+import ./release { ReleaseCurve }
 import ./row
 
 // This leaves room for a window that's longer than the longest look-ahead.
-const max_length = (1 << 31) + row.size
+const max_window = (1 << 31) + row.size
 
-type Length = u32 where 1 <= it <= max_length
+// How many levels a target is low enough for.
+type Window = u32 where 1 <= it <= max_window
 
 pub type Targets {
   ceiling: Level,
-  length: Length,
-  release: Release,
+  window: Window,
+  curve: ReleaseCurve,
   // The window's sliding maximum. It's only given the samples that could lower a target.
   peaks: Candidates,
   tick: Tick = 0,
@@ -27,12 +28,12 @@ pub type Targets {
   cut: Cut = 0,  // The latest target.
   pub readonly now: ProofOnly<Place> = proof_only(Place { at: 0 }),  // The next sample's position.
 }
-  claim @peaks.length() == @length and @tick == tick_of(@now.at)
-  claim is_within(@peaks.queue, @now.at - @length, @now.at)
+  claim @peaks.length() == @window and @tick == tick_of(@now.at)
+  claim is_within(@peaks.queue, @now.at - @window, @now.at)
   claim @floor <= @cut and @now.at >= 0
 
 pub spec fn Targets.has_settings_of(self, audio: Recording) -> Bool {
-  audio.ceiling == @ceiling and audio.window == @length and audio.release == @release.time
+  audio.ceiling == @ceiling and audio.window == @window and audio.release == @curve.time
 }
 
 // Whether this is where the model says it should be, having taken `audio` up to `now`. Any sample
@@ -42,7 +43,7 @@ pub spec fn Targets.follows(self, audio: Recording) -> Bool {
     and unity - Int(@cut) == audio.one_clip_target(@now.at - 1)
     and unity - Int(@floor) == allowed_by_front(@peaks.queue, @ceiling)
     and are_levels(@peaks.queue, audio)
-    and accounts_for(@peaks.queue, audio, @now.at + 1 - @length, @now.at)
+    and accounts_for(@peaks.queue, audio, @now.at + 1 - @window, @now.at)
 }
 
 // Claims name these four, so they can't go in proofs/, or `stet publish` would leave importers to
@@ -71,15 +72,14 @@ spec fn allowed_by_front(peaks: [Entry], ceiling: Int) -> Int {
   if peaks.size == 0 { unity } else { allowed(peaks[0].value, ceiling) }
 }
 
-// `length` is how many samples the window covers.
-pub fn Targets.new(ceiling: Level, length: Size, release_time: Int) -> Targets {
-  require 1 <= length <= max_length, release_time >= 1
+pub fn Targets.new(ceiling: Level, window: Size, release_time: Int) -> Targets {
+  require 1 <= window <= max_window, release_time >= 1
   spec silence = Recording {
     samples: [],
     levels: [],
     ceiling,
-    window: length,
-    length,
+    window,
+    length: window,
     release: release_time,
   }
 
@@ -87,9 +87,9 @@ pub fn Targets.new(ceiling: Level, length: Size, release_time: Int) -> Targets {
 
   Targets {
     ceiling,
-    length: u32(length),
-    release: Release(release_time),
-    peaks: Candidates(length),
+    window: u32(window),
+    curve: ReleaseCurve(release_time),
+    peaks: Candidates(window),
   }
 }
 
@@ -164,11 +164,11 @@ pub inline fn Targets.step_row(
 
       prove every at in @now.at..@now.at + calm { is_harmless(audio, at) }
       spec before = @cut
-      @cut = @release.fill(edit cuts[lane..lane + row.size], calm, @cut, @floor)
+      @cut = @curve.fill(edit cuts[lane..lane + row.size], calm, @cut, @floor)
       proof calm_run(
         audio,
         @peaks.queue,
-        @release,
+        @curve,
         cuts[lane..lane + row.size],
         @now.at,
         calm,
@@ -210,7 +210,7 @@ inline fn Targets.step_ignoring(
 
   @tick = @tick +% 1
   @now = proof_only(Place { at: @now.at + 1 })
-  @cut = max(@floor, @release.next(@cut))
+  @cut = max(@floor, @curve.next(@cut))
   @cut
 }
 
@@ -225,8 +225,8 @@ inline fn Targets.harmless_level(self, audio: ProofOnly<Recording>) -> u32 {
   claim never panics
 
   target = unity - Int(@cut)
-  rise = gain.recovered(target, @release.decay) - target
-  highest = min(unity, target + rise * (Int(@length) + row.size))
+  rise = gain.recovered(target, @curve.decay) - target
+  highest = min(unity, target + rise * (Int(@window) + row.size))
 
   prove every at in @now.at..@now.at + row.size {
     audio.level(at) > @ceiling * unity / highest or is_harmless(audio, at)
@@ -249,7 +249,7 @@ inline fn Targets.loud_lanes(
   audio: ProofOnly<Recording>,
 ) -> u64 {
   require samples.size == row.size
-  proved require audio.ceiling == @ceiling, audio.release == @release.time
+  proved require audio.ceiling == @ceiling, audio.release == @curve.time
   proved require every k in 0..row.size {
     Int(samples[k]).abs() == audio.level(@now.at + k) and Int(samples[k]).abs() <= loudest
   }
@@ -260,7 +260,7 @@ inline fn Targets.loud_lanes(
 
   claim never panics
 
-  largest_rise = gain.recovered(0, @release.decay)
+  largest_rise = gain.recovered(0, @curve.decay)
   prove largest_rise == risen(0, audio.release)
   drop = (loudest * largest_rise).ceil_div(gain.for_peak(loudest, @ceiling))
   margin = u32(min(drop, loudest))
@@ -282,7 +282,7 @@ inline fn Targets.loud_lanes(
 
 // How many samples can come in before the one that makes the front expire, up to `limit`.
 inline fn Targets.samples_before_expiry(self, limit: Size) -> Size {
-  claim result <= limit and is_within(@peaks.queue, @now.at + result - @length, @now.at)
+  claim result <= limit and is_within(@peaks.queue, @now.at + result - @window, @now.at)
 
   front = @peaks.front() else return limit
   Int(min(front.expires -% @tick, u64(limit)))

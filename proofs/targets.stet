@@ -128,7 +128,7 @@ proof fn front_sets_target(audio: Recording, peaks: [Entry], now: Int) {
 proof fn calm_run(
   audio: Recording,
   peaks: [Entry],
-  fade: Release,
+  curve: ReleaseCurve,
   cuts: [i32],
   start: Int,
   count: Int,
@@ -137,19 +137,19 @@ proof fn calm_run(
 ) {
   require start >= 0,
     count >= 0,
-    audio.release == fade.time,
+    audio.release == curve.time,
     is_ordered(peaks),
     are_levels(peaks, audio)
   require is_within(peaks, start + count - audio.window, start)
   require accounts_for(peaks, audio, start + 1 - audio.window, start + count)
   require unity - Int(floor) == allowed_by_front(peaks, audio.ceiling)
   require unity - Int(cut) == audio.one_clip_target(start - 1),
-    fade.follows(cuts, count, cut, floor)
+    curve.are_steps(cuts, count, cut, floor)
   claim every k in 0..count { unity - Int(cuts[k]) == audio.one_clip_target(start + k) }
   decreases count
 
   if count > 0 {
-    calm_run(audio, peaks, fade, cuts, start, count - 1, cut, floor)
+    calm_run(audio, peaks, curve, cuts, start, count - 1, cut, floor)
     front_sets_target(audio, peaks, start + count - 1)
   }
 }
@@ -182,7 +182,7 @@ pub proof fn Targets.follows_longer(self, audio: Recording, longer: Recording) {
   require @follows(audio), audio.leads_to(longer), @now.at <= audio.samples.size
   claim @follows(longer)
 
-  prove every at in @now.at + 1 - @length..@now.at {
+  prove every at in @now.at + 1 - @window..@now.at {
     not is_harmless(audio, at) or is_harmless(longer, at)
   } by {
     stays_harmless(audio, longer, at)
