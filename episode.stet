@@ -21,6 +21,9 @@ pub spec fn Episode.mark(self) -> Int {
   @ceiling - (4 * @ceiling / (@look_ahead + 1) + 16)
 }
 
+// The level that readings are brought down to.
+pub spec fn Episode.aim(self) -> Int { @mark() + 8 }
+
 pub spec fn Episode.whole_frames(self) -> Int { @samples.size / @channels }
 
 pub spec fn Episode.input(self, channel: Int) -> [i32] {
@@ -48,7 +51,7 @@ pub spec fn Episode.loudest(self, frame: Int, count: Int) -> Int {
 pub spec fn Episode.track(self, channel: Int) -> Recording {
   opaque
 
-  claim result.samples.size == @whole_frames() + 1 and result.ceiling == @mark() + 8
+  claim result.samples.size == @whole_frames() + 1 and result.aim == @aim()
   claim result.window == @look_ahead + 23 and result.length == @look_ahead + 1
   claim result.release == @release and result.joins.size == 0
 
@@ -56,7 +59,7 @@ pub spec fn Episode.track(self, channel: Int) -> Recording {
   Recording {
     samples: frames.map(frame => i32(true_peak.sample(@input(channel), frame - 12))),
     levels: frames.map(frame => @loudest(frame - 1, @channels)),
-    ceiling: @mark() + 8,
+    aim: @aim(),
     window: @look_ahead + 23,
     length: @look_ahead + 1,
     release: @release,
@@ -157,7 +160,7 @@ pub proof fn sample_stays_under_ceiling(audio: Episode, at: Int) {
   claim -audio.ceiling <= audio.output(at) <= audio.ceiling
 
   (channel, frame) = (at % audio.channels, at / audio.channels)
-  (track, aim) = (audio.track(channel), audio.mark() + 8)
+  (track, aim) = (audio.track(channel), audio.aim())
   read_at = frame - 11 - audio.look_ahead
   high = track.allowed_by(read_at)
 
@@ -177,7 +180,7 @@ pub proof fn sample_stays_under_ceiling(audio: Episode, at: Int) {
 }
 
 // No reading of the output is over the ceiling.
-pub proof fn stays_under_ceiling(audio: Episode, output: [i32], channel: Int, frame: Int) {
+pub proof fn reading_stays_under_ceiling(audio: Episode, output: [i32], channel: Int, frame: Int) {
   spec all = audio.drained()
   spec limited = true_peak.channel(output, audio.channels, channel)
 
@@ -185,7 +188,7 @@ pub proof fn stays_under_ceiling(audio: Episode, output: [i32], channel: Int, fr
 
   claim true_peak.reading(limited, frame) <= audio.ceiling
 
-  (track, input, aim) = (all.track(0), audio.input(channel), audio.mark() + 8)
+  (track, input, aim) = (all.track(0), audio.input(channel), audio.aim())
 
   // These twelve frames' readings were all in the window, for every target in any of their gains.
   first = frame - 11 - audio.look_ahead
@@ -242,7 +245,7 @@ pub proof fn reaches_the_mark(audio: Episode, output: [i32], channel: Int, frame
 
   (track, input, peak) =
     (audio.drained().track(0), audio.input(channel), audio.reading(channel, frame))
-  lowest = model.allowed(peak, track.ceiling)
+  lowest = model.allowed(peak, track.aim)
 
   // No target is ever lower than the true peak's, so the gain is steady at its twelve samples.
   prove every at in -track.window..end + 1 { lowest <= track.allowed_by(at) } by {
@@ -251,7 +254,7 @@ pub proof fn reaches_the_mark(audio: Episode, output: [i32], channel: Int, frame
     }
 
     level_is_loudest(audio, at - 1)
-    model.louder_allows_less(track.level(at), peak, track.ceiling)
+    model.louder_allows_less(track.level(at), peak, track.aim)
   }
 
   level_is_loudest(audio, frame)
@@ -269,7 +272,7 @@ pub proof fn reaches_the_mark(audio: Episode, output: [i32], channel: Int, frame
   }
 
   // So the peak is either untouched, or only rounding keeps it from the level that's aimed for.
-  if peak <= track.ceiling {
+  if peak <= track.aim {
     true_peak.same_reading(input, limited, audio.delay(), end)
   } else {
     true_peak.reading_is_scaled(input, limited, audio.delay(), end, lowest, 0)
@@ -286,7 +289,7 @@ pub proof fn recovers(audio: Episode, frame: Int) {
 
   track = audio.drained().track(0)
   prove every at in end + 2 - track.window - audio.look_ahead - 22 * audio.release..end + 1 {
-    track.level(at) <= track.ceiling
+    track.level(at) <= track.aim
   } by {
     level_is_loudest(audio, at - 1)
   }

@@ -17,14 +17,14 @@ pub type Cut = i32 where it >= 0
 // How far a sample is from silence, in either direction. The lowest i32 is the farthest.
 pub type Level = Int where 1 <= it <= 1 << 31
 
-// The largest gain that keeps a peak at or under the ceiling. A true peak can be higher than any
+// The largest gain that keeps a peak at or under the aim. A true peak can be higher than any
 // sample.
-pub fn for_peak(peak: Int, ceiling: Level) -> Gain {
-  claim result * peak <= ceiling * unity
-  claim result == unity or (result + 1) * peak > ceiling * unity
-  claim result == model.allowed(peak, ceiling)
+pub fn for_peak(peak: Int, aim: Level) -> Gain {
+  claim result * peak <= aim * unity
+  claim result == unity or (result + 1) * peak > aim * unity
+  claim result == model.allowed(peak, aim)
 
-  if peak <= ceiling { unity } else { ceiling * unity / peak }
+  if peak <= aim { unity } else { aim * unity / peak }
 }
 
 // The largest gain that leaves a sample within the ceiling once it's rounded. That allows up to a

@@ -59,7 +59,7 @@ internal spec fn recording(samples: [i32], joins: [Place], settings: Settings) -
   Recording {
     samples,
     levels: samples.map(sample => Int(sample).abs()),
-    ceiling: settings.ceiling,
+    aim: settings.ceiling,
     window: settings.look_ahead + 1,
     length: settings.look_ahead + 1,
     release: settings.release,
@@ -113,8 +113,8 @@ pub fn Limiter.process(edit self, edit block: [i32]) {
     @stages.process_rows(edit block, audio)
   }
 
-  prove every k in 0..block.size { Int(block[k]).abs() <= audio.ceiling } by {
-    model.stays_under_ceiling(audio, @heard.size + k)
+  prove every k in 0..block.size { Int(block[k]).abs() <= audio.aim } by {
+    model.sample_stays_under_ceiling(audio, @heard.size + k)
   }
 
   @heard = proof_only(audio.samples)

@@ -20,37 +20,39 @@ pub const full = 2_147_483_648
 // One channel of audio, and the settings that it's limited with.
 pub spec data Recording {
   samples: List<i32>,
-  levels: List<Int>,  // What the gain has to bring within the ceiling, as each sample comes in.
-  ceiling: Int,
+  levels: List<Int>,  // What the gain has to bring within the aim, as each sample comes in.
+  // What levels are brought down to. That's the ceiling in the one-channel limiter, which is the
+  // only one with joins. A delivery aims a little lower.
+  aim: Int,
   window: Int,  // How many levels a target is low enough for.
   length: Int,  // How many targets a gain is the mean of.
   release: Int,
   joins: List<Place> = [],  // The samples that start a new clip.
-} where ceiling >= 1 and window >= length >= 1 and release >= 1 and levels.size == samples.size
+} where aim >= 1 and window >= length >= 1 and release >= 1 and levels.size == samples.size
 
 // There's silence before the start.
 pub spec fn Recording.sample(self, at: Int) -> i32 {
   if 0 <= at < @samples.size { @samples[at] } else { 0 }
 }
 
-// No gain is low enough for a level above `ceiling * full`. `Targets.step` asks for exactly this
+// No gain is low enough for a level above `aim * full`. `Targets.step` asks for exactly this
 // number, so its callers have to prove that theirs never are.
 pub spec fn Recording.level(self, at: Int) -> Int {
-  claim 0 <= result <= @ceiling * full
+  claim 0 <= result <= @aim * full
 
-  if 0 <= at < @levels.size { @levels[at].clamp(0, @ceiling * full) } else { 0 }
+  if 0 <= at < @levels.size { @levels[at].clamp(0, @aim * full) } else { 0 }
 }
 
-// The largest gain that keeps a level within the ceiling.
-pub spec fn allowed(level: Int, ceiling: Int) -> Int {
+// The largest gain that keeps a level within the aim.
+pub spec fn allowed(level: Int, aim: Int) -> Int {
   opaque
 
-  require ceiling >= 1
+  require aim >= 1
   claim 0 <= result <= full
-  claim if level <= ceiling { result == full }
-  claim if level <= ceiling * full { result >= 1 }
+  claim if level <= aim { result == full }
+  claim if level <= aim * full { result >= 1 }
 
-  if level <= ceiling { full } else { ceiling * full / level }
+  if level <= aim { full } else { aim * full / level }
 }
 
 // The gain one sample later, which has risen by 1/`release` of the way to full.
@@ -63,7 +65,7 @@ pub spec fn risen(gain: Int, release: Int) -> Int {
   full - (full - gain) * (full - full.ceil_div(release)) / full
 }
 
-pub spec fn Recording.allowed_by(self, at: Int) -> Int { allowed(@level(at), @ceiling) }
+pub spec fn Recording.allowed_by(self, at: Int) -> Int { allowed(@level(at), @aim) }
 
 // The largest gain that's allowed by every level from `from` up to `to`.
 pub spec fn Recording.allowed_by_all(self, from: Int, to: Int) -> Int {
@@ -104,7 +106,7 @@ pub spec fn Recording.clip_start(self, at: Int) -> Int {
 pub spec fn Recording.clip_from(self, start: Int) -> Recording {
   opaque
 
-  claim result.ceiling == @ceiling and result.window == @window and result.length == @length
+  claim result.aim == @aim and result.window == @window and result.length == @length
   claim result.release == @release and result.joins.size == 0
   claim if 0 <= start <= @samples.size { result.samples.size == @samples.size - start }
 
@@ -175,7 +177,7 @@ pub spec fn Recording.way_down(self, from: Int, to: Int) -> Int {
   decreases to - from
 
   if from >= to { return full }
-  min(safe(@sample(from), @ceiling), @way_down(from + 1, to) + @slope())
+  min(safe(@sample(from), @aim), @way_down(from + 1, to) + @slope())
 }
 
 // The mean, unless the gain is on its way down to a sample of an earlier clip, or back up from one.
@@ -213,7 +215,7 @@ pub spec fn Recording.has_no_ramp(self, from: Int, to: Int) -> Bool {
 
 // Whether the mean alone keeps every sample within the ceiling, for a look-ahead on either side.
 pub spec fn Recording.is_mean_safe_near(self, at: Int) -> Bool {
-  every near in at + 1 - @length..at + @length { -@ceiling <= @output_by_mean(near) <= @ceiling }
+  every near in at + 1 - @length..at + @length { -@aim <= @output_by_mean(near) <= @aim }
 }
 
 // Whether each level is just its sample's magnitude, as it is in the one-channel limiter.
@@ -221,29 +223,29 @@ pub spec fn Recording.has_own_levels(self) -> Bool {
   every at in 0..@samples.size { @levels[at] == Int(@samples[at]).abs() }
 }
 
-// Whether no level from `from` up to `to` passes the ceiling.
+// Whether no level from `from` up to `to` passes the aim.
 pub spec fn Recording.is_quiet(self, from: Int, to: Int) -> Bool {
-  every at in from..to { @level(at) <= @ceiling }
+  every at in from..to { @level(at) <= @aim }
 }
 
 // Whether `longer` is this recording, carried on.
 pub spec fn Recording.leads_to(self, longer: Recording) -> Bool {
   @samples.is_prefix_of(longer.samples)
     and @levels.is_prefix_of(longer.levels)
-    and @ceiling == longer.ceiling
+    and @aim == longer.aim
     and @window == longer.window
     and @length == longer.length
     and @release == longer.release
     and every at in 0..@samples.size { @joins.has(Place { at }) == longer.joins.has(Place { at }) }
 }
 
-// No sample comes out louder than the ceiling.
-pub proof fn stays_under_ceiling(audio: Recording, at: Int) {
+// No sample comes out of the one-channel limiter louder than the ceiling, which is its aim.
+pub proof fn sample_stays_under_ceiling(audio: Recording, at: Int) {
   require audio.has_own_levels(), at >= 0
-  claim -audio.ceiling <= audio.output(at) <= audio.ceiling
+  claim -audio.aim <= audio.output(at) <= audio.aim
 
   gets_down_in_time(audio, at, at + 1 - audio.length)
-  safe_is_exact(audio.delayed(at), audio.gain(at), audio.ceiling)
+  safe_is_exact(audio.delayed(at), audio.gain(at), audio.aim)
 }
 
 // With no join, the gain is just the mean.
@@ -267,7 +269,7 @@ pub proof fn only_ramps_when_needed(audio: Recording, at: Int) {
     cause_sets_ramp(audio, at)
     if (peak_at - at).abs() < audio.length {
       // The mean is low enough there, and can't have moved any faster than the ramp.
-      safe_is_exact(audio.delayed(peak_at), audio.mean(peak_at), audio.ceiling)
+      safe_is_exact(audio.delayed(peak_at), audio.mean(peak_at), audio.aim)
       mean_drifts(audio, min(at, peak_at), max(at, peak_at), full)
     }
   }

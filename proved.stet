@@ -200,7 +200,7 @@ pub fn delivered(input: [i32], settings: DeliverySettings) -> List<i32> {
       true_peak.reading(true_peak.channel(result, channels, channel), frame) <= settings.ceiling
     }
   } by {
-    episode.stays_under_ceiling(audio, result, channel, frame)
+    episode.reading_stays_under_ceiling(audio, result, channel, frame)
   }
 
   // All of a frame's samples get the same gain, which never turns them up and never jumps.

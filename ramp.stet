@@ -25,7 +25,7 @@ pub type Ramp {
 // Whether this is where the model says it should be, having taken `audio` up to `now`.
 pub spec fn Ramp.follows(self, audio: Recording, now: Int) -> Bool {
   (join, latest) = (audio.last_join(), audio.gain(now - 1))
-  @ceiling == audio.ceiling
+  @ceiling == audio.aim
     and @slope == audio.slope()
     and @cuts.size == audio.length - 1
     and join <= now
@@ -37,7 +37,15 @@ pub spec fn Ramp.follows(self, audio: Recording, now: Int) -> Bool {
 }
 
 pub fn Ramp.new(ceiling: Level, length: MeanLength) -> Ramp {
-  spec silence = Recording { samples: [], levels: [], ceiling, window: length, length, release: 1 }
+  spec silence = Recording {
+    samples: [],
+    levels: [],
+    aim: ceiling,
+    window: length,
+    length,
+    release: 1,
+  }
+
   claim every release: Int {
     if release >= 1 { result.follows(Recording { ..silence, release }, 0) }
   }

@@ -2,7 +2,7 @@ const quarter = unity / 4
 
 // Tests never work out the arguments that are only for proofs.
 spec fn unused() -> Recording {
-  Recording { samples: [], levels: [], ceiling: 1000, window: 4, length: 4, release: 1 }
+  Recording { samples: [], levels: [], aim: 1000, window: 4, length: 4, release: 1 }
 }
 
 fn Ramp.gain_for(edit self, mean: Gain) -> Gain {

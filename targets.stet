@@ -18,7 +18,7 @@ const max_window = (1 << 31) + row.size
 type Window = u32 where 1 <= it <= max_window
 
 pub type Targets {
-  ceiling: Level,
+  aim: Level,  // What the window's peak is brought down to.
   window: Window,
   curve: ReleaseCurve,
   // The window's sliding maximum. It's only given the samples that could lower a target.
@@ -33,7 +33,7 @@ pub type Targets {
   claim @floor <= @cut and @now.at >= 0
 
 pub spec fn Targets.has_settings_of(self, audio: Recording) -> Bool {
-  audio.ceiling == @ceiling and audio.window == @window and audio.release == @curve.time
+  audio.aim == @aim and audio.window == @window and audio.release == @curve.time
 }
 
 // Whether this is where the model says it should be, having taken `audio` up to `now`. Any sample
@@ -41,7 +41,7 @@ pub spec fn Targets.has_settings_of(self, audio: Recording) -> Bool {
 pub spec fn Targets.follows(self, audio: Recording) -> Bool {
   @has_settings_of(audio)
     and unity - Int(@cut) == audio.one_clip_target(@now.at - 1)
-    and unity - Int(@floor) == allowed_by_front(@peaks.queue, @ceiling)
+    and unity - Int(@floor) == allowed_by_front(@peaks.queue, @aim)
     and are_levels(@peaks.queue, audio)
     and accounts_for(@peaks.queue, audio, @now.at + 1 - @window, @now.at)
 }
@@ -66,18 +66,18 @@ spec fn accounts_for(peaks: [Entry], audio: Recording, from: Int, to: Int) -> Bo
   every at in from..to { covers(peaks, at, audio.level(at)) or is_harmless(audio, at) }
 }
 
-spec fn allowed_by_front(peaks: [Entry], ceiling: Int) -> Int {
-  require ceiling >= 1
+spec fn allowed_by_front(peaks: [Entry], aim: Int) -> Int {
+  require aim >= 1
 
-  if peaks.size == 0 { unity } else { allowed(peaks[0].value, ceiling) }
+  if peaks.size == 0 { unity } else { allowed(peaks[0].value, aim) }
 }
 
-pub fn Targets.new(ceiling: Level, window: Size, release_time: Int) -> Targets {
+pub fn Targets.new(aim: Level, window: Size, release_time: Int) -> Targets {
   require 1 <= window <= max_window, release_time >= 1
   spec silence = Recording {
     samples: [],
     levels: [],
-    ceiling,
+    aim,
     window,
     length: window,
     release: release_time,
@@ -85,12 +85,7 @@ pub fn Targets.new(ceiling: Level, window: Size, release_time: Int) -> Targets {
 
   claim result.follows(silence) and result.now.at == 0
 
-  Targets {
-    ceiling,
-    window: u32(window),
-    curve: ReleaseCurve(release_time),
-    peaks: Candidates(window),
-  }
+  Targets { aim, window: u32(window), curve: ReleaseCurve(release_time), peaks: Candidates(window) }
 }
 
 // Forgets the audio so far, and so sets the same targets as a new one from here on.
@@ -110,7 +105,7 @@ pub inline fn Targets.step(edit self, level: Int, audio: ProofOnly<Recording>) -
   claim unity - Int(result) == audio.one_clip_target(old @now.at)
   claim never panics
 
-  @step_ignoring(@ceiling, level, audio)
+  @step_ignoring(@aim, level, audio)
 }
 
 // Has the same effect as a step for each sample of a row, and puts the targets in the first half of
@@ -199,8 +194,8 @@ inline fn Targets.step_ignoring(
   if is_loud or @peaks.front()?.expires == @tick {
     @peaks.expire(@tick, @now)
     if is_loud { @peaks.add(level, @tick, @now) }
-    peak = @peaks.front()?.value else @ceiling
-    @floor = i32(unity - gain.for_peak(peak, @ceiling))
+    peak = @peaks.front()?.value else @aim
+    @floor = i32(unity - gain.for_peak(peak, @aim))
   }
 
   proof {
@@ -229,13 +224,13 @@ inline fn Targets.harmless_level(self, audio: ProofOnly<Recording>) -> u32 {
   highest = min(unity, target + rise * (Int(@window) + row.size))
 
   prove every at in @now.at..@now.at + row.size {
-    audio.level(at) > @ceiling * unity / highest or is_harmless(audio, at)
+    audio.level(at) > @aim * unity / highest or is_harmless(audio, at)
   } by {
     unreachable_is_harmless(audio, @now.at, at, highest)
   }
 
   // After a level that's higher than any sample, they may all be harmless.
-  u32(min(@ceiling * unity / highest, u32.max_value()))
+  u32(min(@aim * unity / highest, u32.max_value()))
 }
 
 // A bit for each sample that could lower a target. That leaves out those on the way down from a
@@ -249,7 +244,7 @@ inline fn Targets.loud_lanes(
   audio: ProofOnly<Recording>,
 ) -> u64 {
   require samples.size == row.size
-  proved require audio.ceiling == @ceiling, audio.release == @curve.time
+  proved require audio.aim == @aim, audio.release == @curve.time
   proved require every k in 0..row.size {
     Int(samples[k]).abs() == audio.level(@now.at + k) and Int(samples[k]).abs() <= loudest
   }
@@ -262,7 +257,7 @@ inline fn Targets.loud_lanes(
 
   largest_rise = gain.recovered(0, @curve.decay)
   prove largest_rise == risen(0, audio.release)
-  drop = (loudest * largest_rise).ceil_div(gain.for_peak(loudest, @ceiling))
+  drop = (loudest * largest_rise).ceil_div(gain.for_peak(loudest, @aim))
   margin = u32(min(drop, loudest))
   var levels = [u32(0); row.size], bars = [u32(0); row.size]
   for k in 0..row.size { levels[k] = samples[k].abs() }

@@ -101,14 +101,14 @@ proof fn allows_reading(audio: Episode, channel: Int, frame: Int, gain: Int) {
   require 0 <= channel < audio.channels, frame < all.whole_frames()
   require 0 <= gain <= all.track(0).allowed_by(frame + 1)
 
-  claim gain * audio.reading(channel, frame) <= (audio.mark() + 8) * full
+  claim gain * audio.reading(channel, frame) <= audio.aim() * full
 
   track_at(all, 0, frame + 1)
   drained_reading(audio, channel, frame)
   allows_quieter(
     audio.reading(channel, frame),
     all.loudest(frame, audio.channels),
-    audio.mark() + 8,
+    audio.aim(),
     gain,
   )
 }
@@ -137,6 +137,5 @@ proof fn sample_is_within(sample: Int, gain: Int, high: Int, aim: Int) {
 }
 
 proof fn margin_is_enough(audio: Episode) {
-  spec aim = audio.mark() + 8
-  claim aim + 3 * (aim / (audio.look_ahead + 1)) + 8 <= audio.ceiling
+  claim audio.aim() + 3 * (audio.aim() / (audio.look_ahead + 1)) + 8 <= audio.ceiling
 }

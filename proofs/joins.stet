@@ -56,7 +56,7 @@ proof fn safe_is_exact(sample: Int, gain: Int, ceiling: Int) {
 
 // The highest gain at `at` from which there's time to get down to the sample at `peak_at`.
 spec fn in_time_for(audio: Recording, at: Int, peak_at: Int) -> Int {
-  safe(audio.sample(peak_at), audio.ceiling) + (peak_at + audio.length - 1 - at) * audio.slope()
+  safe(audio.sample(peak_at), audio.aim) + (peak_at + audio.length - 1 - at) * audio.slope()
 }
 
 proof fn way_down_is_in_time(audio: Recording, from: Int, to: Int, peak_at: Int) {
@@ -92,7 +92,7 @@ proof fn gets_down_in_time(audio: Recording, at: Int, peak_at: Int) {
 
     total_is_between(audio, peak_at, at + 1, 0, low)
     mean_is_near(audio.total(from, at + 1), audio.length, peak_at - from, low)
-    safe_is_exact(audio.sample(peak_at), low, audio.ceiling)
+    safe_is_exact(audio.sample(peak_at), low, audio.aim)
   }
 }
 
@@ -100,9 +100,7 @@ proof fn gets_down_in_time(audio: Recording, at: Int, peak_at: Int) {
 spec fn steepest(audio: Recording, from: Int, to: Int) -> Int {
   decreases to - from
 
-  if from >= to or audio.way_down(from, to) == safe(audio.sample(from), audio.ceiling) {
-    return from
-  }
+  if from >= to or audio.way_down(from, to) == safe(audio.sample(from), audio.aim) { return from }
 
   steepest(audio, from + 1, to)
 }
@@ -136,7 +134,7 @@ proof fn cause_sets_ramp(audio: Recording, at: Int) {
 
   claim peak_at + 1 - audio.length < audio.clip_start(at)
   claim audio.gain(at)
-    >= safe(audio.delayed(peak_at), audio.ceiling) + (peak_at - at).abs() * audio.slope()
+    >= safe(audio.delayed(peak_at), audio.aim) + (peak_at - at).abs() * audio.slope()
 
   decreases at + 1
 
@@ -152,7 +150,7 @@ proof fn cause_sets_ramp(audio: Recording, at: Int) {
 // There's no ramp unless an earlier clip has a peak within a look-ahead of the sample that leaves.
 pub proof fn ramp_is_near_a_peak(audio: Recording, at: Int) {
   require every near in at + 2 - 2 * audio.length..audio.clip_start(at) {
-    audio.sample(near).abs() <= audio.ceiling
+    audio.sample(near).abs() <= audio.aim
   }
 
   claim audio.gain(at) == audio.mean(at)

@@ -31,7 +31,7 @@ pub proof fn scaling_turns_down(sample: Int, gain: Int) {
 }
 
 proof fn quiet_target_is_full(audio: Recording, at: Int) {
-  require every earlier in 0..at + 1 { audio.level(earlier) <= audio.ceiling }
+  require every earlier in 0..at + 1 { audio.level(earlier) <= audio.aim }
   claim audio.one_clip_target(at) == full
   decreases at + 1
 
@@ -158,9 +158,9 @@ pub proof fn mean_is_between(audio: Recording, at: Int, low: Int, high: Int) {
   claim low <= audio.mean(at) <= high
 }
 
-pub proof fn louder_allows_less(quieter: Int, louder: Int, ceiling: Int) {
-  require quieter <= louder, ceiling >= 1
-  claim allowed(louder, ceiling) <= allowed(quieter, ceiling)
+pub proof fn louder_allows_less(quieter: Int, louder: Int, aim: Int) {
+  require quieter <= louder, aim >= 1
+  claim allowed(louder, aim) <= allowed(quieter, aim)
 }
 
 pub proof fn one_clip_target_is_at_least(audio: Recording, at: Int, low: Int) {
@@ -176,9 +176,9 @@ pub proof fn mean_only_turns_down(audio: Recording, at: Int) {
   claim min(audio.delayed(at), 0) <= audio.output_by_mean(at) <= max(audio.delayed(at), 0)
 }
 
-// Until a level passes the ceiling, the audio is only delayed.
+// Until a level passes the aim, the audio is only delayed.
 pub proof fn leaves_quiet_audio(audio: Recording, at: Int) {
-  require every earlier in 0..at + 1 { audio.level(earlier) <= audio.ceiling }
+  require every earlier in 0..at + 1 { audio.level(earlier) <= audio.aim }
   claim audio.output_by_mean(at) == audio.delayed(at)
 
   prove every earlier in at + 1 - audio.length..at + 1 { audio.target(earlier) == full } by {

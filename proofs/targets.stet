@@ -2,9 +2,9 @@
 
 part of targets
 
-proof fn safe_gain_is_allowed(loudness: Int, ceiling: Int, safe: Int) {
-  require ceiling >= 1, safe <= unity, loudness * safe <= ceiling * unity
-  claim safe <= allowed(loudness, ceiling)
+proof fn safe_gain_is_allowed(loudness: Int, aim: Int, safe: Int) {
+  require aim >= 1, safe <= unity, loudness * safe <= aim * unity
+  claim safe <= allowed(loudness, aim)
 }
 
 // A higher gain stays higher, but rises by less.
@@ -38,8 +38,8 @@ proof fn unreachable_is_harmless(audio: Recording, start: Int, at: Int, highest:
   require start <= at < start + row.size, highest >= 1
   require highest == min(unity, first + rise * (audio.window + row.size))
 
-  claim if audio.level(at) <= audio.ceiling * unity / highest { is_harmless(audio, at) } by {
-    safe_gain_is_allowed(audio.level(at), audio.ceiling, highest)
+  claim if audio.level(at) <= audio.aim * unity / highest { is_harmless(audio, at) } by {
+    safe_gain_is_allowed(audio.level(at), audio.aim, highest)
     prove every now in at..at + audio.window {
       risen(audio.one_clip_target(now - 1), audio.release) <= highest
     } by {
@@ -49,30 +49,23 @@ proof fn unreachable_is_harmless(audio: Recording, start: Int, at: Int, highest:
 }
 
 // A sample that's `drop` below another allows a gain that's a whole step of the release higher.
-proof fn drop_allows_a_rise(
-  before: Int,
-  after: Int,
-  loudest: Int,
-  drop: Int,
-  ceiling: Int,
-  rise: Int,
-) {
-  require ceiling >= 1, rise >= 0, drop >= 0, 0 <= after <= before - drop, before <= loudest
-  require drop * allowed(loudest, ceiling) >= loudest * rise
-  claim min(unity, allowed(before, ceiling) + rise) <= allowed(after, ceiling)
+proof fn drop_allows_a_rise(before: Int, after: Int, loudest: Int, drop: Int, aim: Int, rise: Int) {
+  require aim >= 1, rise >= 0, drop >= 0, 0 <= after <= before - drop, before <= loudest
+  require drop * allowed(loudest, aim) >= loudest * rise
+  claim min(unity, allowed(before, aim) + rise) <= allowed(after, aim)
 
-  model.louder_allows_less(before, loudest, ceiling)
+  model.louder_allows_less(before, loudest, aim)
 }
 
 proof fn falling_is_harmless(audio: Recording, at: Int, loudest: Int, drop: Int) {
   spec rise = risen(0, audio.release)
 
   require audio.level(at - 1) <= loudest <= unity
-  require drop == (loudest * rise).ceil_div(allowed(loudest, audio.ceiling))
+  require drop == (loudest * rise).ceil_div(allowed(loudest, audio.aim))
 
   claim if audio.level(at) <= max(0, audio.level(at - 1) - drop) { is_harmless(audio, at) } by {
     if audio.level(at) > 0 {
-      drop_allows_a_rise(audio.level(at - 1), audio.level(at), loudest, drop, audio.ceiling, rise)
+      drop_allows_a_rise(audio.level(at - 1), audio.level(at), loudest, drop, audio.aim, rise)
     }
   }
 }
@@ -107,10 +100,8 @@ proof fn slides(audio: Recording, before: [Entry], after: [Entry], now: Int, is_
 // So its front is all that a target needs to know of the window.
 proof fn front_sets_target(audio: Recording, peaks: [Entry], now: Int) {
   spec from = now + 1 - audio.window
-  spec lowest = min(
-    allowed_by_front(peaks, audio.ceiling),
-    risen(audio.one_clip_target(now - 1), audio.release),
-  )
+  spec lowest =
+    min(allowed_by_front(peaks, audio.aim), risen(audio.one_clip_target(now - 1), audio.release))
 
   require now >= 0, is_ordered(peaks), is_within(peaks, from, now + 1), are_levels(peaks, audio)
   require accounts_for(peaks, audio, from, now + 1)
@@ -119,7 +110,7 @@ proof fn front_sets_target(audio: Recording, peaks: [Entry], now: Int) {
 
   prove every at in from..now + 1 { lowest <= audio.allowed_by(at) } by {
     if covers(peaks, at, audio.level(at)) {
-      model.louder_allows_less(audio.level(at), peaks[0].value, audio.ceiling)
+      model.louder_allows_less(audio.level(at), peaks[0].value, audio.aim)
     }
   }
 }
@@ -142,7 +133,7 @@ proof fn calm_run(
     are_levels(peaks, audio)
   require is_within(peaks, start + count - audio.window, start)
   require accounts_for(peaks, audio, start + 1 - audio.window, start + count)
-  require unity - Int(floor) == allowed_by_front(peaks, audio.ceiling)
+  require unity - Int(floor) == allowed_by_front(peaks, audio.aim)
   require unity - Int(cut) == audio.one_clip_target(start - 1),
     curve.are_steps(cuts, count, cut, floor)
   claim every k in 0..count { unity - Int(cuts[k]) == audio.one_clip_target(start + k) }
