@@ -2,6 +2,7 @@ import random
 import sim
 import tasks
 import ./demo/speech
+import ./generators { any_scale }
 import ./limiter { Limiter, Settings }
 import ./plain
 
@@ -164,14 +165,11 @@ test "a setting that's out of range panics" {
   expect is_refused(999, 48, 1, 1)
 }
 
-// A number from 0 to 2^31 - 1, which is as likely to have any number of bits as another.
-fn any_scale(edit rng: random.Rng) -> Int { rng.below(1 << rng.below(32)) }
-
 fn any_settings(edit rng: random.Rng) -> DeliverySettings {
   DeliverySettings {
-    ceiling: if rng.chance(0.1) { high } else { max(1000, any_scale(edit rng)) },
+    ceiling: if rng.chance(0.1) { high } else { max(1000, any_scale(edit rng, least: 0)) },
     look_ahead: 48 + rng.below(1 << rng.below(8)),
-    release: 1 + if rng.chance(0.7) { rng.below(4) } else { any_scale(edit rng) },
+    release: 1 + if rng.chance(0.7) { rng.below(4) } else { any_scale(edit rng, least: 0) },
     channels: 1 + rng.below(8),
   }
 }
@@ -183,7 +181,7 @@ fn any_audio(edit rng: random.Rng, settings: DeliverySettings) -> List<i32> {
   var audio = List<i32>()
   for _ in 0..1 + rng.below(8) {
     is_pause = rng.chance(0.3)
-    choices = [0, mark / 2, mark - 2 + rng.below(14), any_scale(edit rng), Int(high)]
+    choices = [0, mark / 2, mark - 2 + rng.below(14), any_scale(edit rng, least: 0), Int(high)]
     levels = List.filled_by(settings.channels, _ => if is_pause {
       mark / 3
     } else {

@@ -1,5 +1,6 @@
 import random
 import ./demo/speech
+import ./generators { any_scale }
 import ./plain
 
 // Generated look-aheads are short, so that generated audio gets through the delay.
@@ -10,16 +11,45 @@ fn Short.settings(self) -> Settings {
   Settings { ceiling: @ceiling, look_ahead: @look_ahead, release: @release }
 }
 
-// All that comes out for a recording, including the silence at the start and the drained end.
-fn output_for(input: [i32], settings: Settings) -> List<i32> {
-  var limiter = Limiter(settings), output = copy input
+// Processes audio in blocks of each size by turns. Empty audio is given as an empty block.
+fn in_blocks(edit limiter: Limiter, take audio: List<i32>, sizes: [Int]) -> List<i32> {
+  var at = 0, turn = 0
+  loop {
+    end = min(at + sizes[turn % sizes.size], audio.size)
+    limiter.process(edit audio[at..end])
+    if end == audio.size { return audio }
+    (at, turn) = (end, turn + 1)
+  }
+}
+
+// A block size that leaves any clip in one piece.
+const uncut = 1 << 40
+
+// All that comes out for clips with a join between each, including the silence at the start and the
+// drained end.
+fn output_for_clips(clips: [List<i32>], settings: Settings, block_size: Int) -> List<i32> {
+  var limiter = Limiter(settings), output = List<i32>()
+  for index, clip in clips {
+    if index > 0 { limiter.join() }
+    output.extend(in_blocks(edit limiter, clip, [block_size]))
+  }
 
   // The tail starts out loud, so that it would show if draining took it for input.
   var tail = List.filled(settings.look_ahead, i32.min_value())
-  limiter.process(edit output)
   limiter.drain(edit tail)
   output + tail
 }
+
+fn output_for(input: [i32], settings: Settings) -> List<i32> {
+  output_for_clips([copy input], settings, uncut)
+}
+
+// These two give the same output, lined up with the input.
+fn joined(clips: [List<i32>], settings: Settings, block_size: Int = uncut) -> List<i32> {
+  copy output_for_clips(clips, settings, block_size)[settings.look_ahead..]
+}
+
+fn undelayed(input: [i32], settings: Settings) -> List<i32> { joined([copy input], settings) }
 
 fn agrees_with_plain(input: [i32], settings: Settings) -> Bool {
   padded = input + List.filled(settings.look_ahead, i32(0))
@@ -114,15 +144,12 @@ test "speech is limited as the plain version says" {
   expect agrees_with_plain(input, Settings { ceiling: 29_204, look_ahead: 240, release: 4800 })
 }
 
-// A number from 1 to 2^31 - 1, which is as likely to have any number of bits as another.
-fn any_scale(edit rng: random.Rng) -> Int { 1 + rng.below((2 << rng.below(31)) - 1) }
-
 // Stretches of noise, steady levels and slopes, with many near ties around the ceiling and a peak.
 fn any_audio(edit rng: random.Rng, ceiling: Int) -> List<i32> {
-  peak = ceiling + any_scale(edit rng)
+  peak = ceiling + any_scale(edit rng, least: 1)
   var audio = List<i32>()
   for _ in 0..24 {
-    starts = [0, 0, ceiling, peak, peak - rng.below(1 + peak / 20), any_scale(edit rng)]
+    starts = [0, 0, ceiling, peak, peak - rng.below(1 + peak / 20), any_scale(edit rng, least: 1)]
     start = starts[rng.below(starts.size)]
     slope = (rng.below(3) - 1) * (1 + (start >> rng.below(20)))
     noise = if rng.chance(0.3) { 1 + (peak >> rng.below(12)) } else { 1 }
@@ -137,19 +164,15 @@ fn any_audio(edit rng: random.Rng, ceiling: Int) -> List<i32> {
 
 test "long audio in blocks of any size is limited as the plain version says" (seed: Int) {
   var rng = random.new(seed)
-  ceiling = any_scale(edit rng)
+  ceiling = any_scale(edit rng, least: 1)
   look_aheads = [rng.below(4), row.size - 2 + rng.below(4), rng.below(200)]
   look_ahead = look_aheads[rng.below(look_aheads.size)]
-  release = if rng.chance(0.5) { 1 + rng.below(5000) } else { any_scale(edit rng) }
+  release = if rng.chance(0.5) { 1 + rng.below(5000) } else { any_scale(edit rng, least: 1) }
   input = any_audio(edit rng, ceiling)
 
-  var limiter = Limiter(Settings { ceiling, look_ahead, release }), output = copy input, at = 0
-  while at < output.size {
-    end = min(at + 1 + rng.below(500), output.size)
-    limiter.process(edit output[at..end])
-    at = end
-  }
-
+  var limiter = Limiter(Settings { ceiling, look_ahead, release })
+  sizes = List.filled_by(input.size + 1, _ => 1 + rng.below(500))
+  output = in_blocks(edit limiter, input, sizes)
   expect output == plain.limited(input, ceiling, look_ahead, release)
   expect is_under(output, ceiling)
 }
@@ -179,11 +202,8 @@ fn limits_fading_peaks(seed: Int, look_ahead: Int) -> Bool {
   var rng = random.new(seed)
   (ceiling, release) = (1 << 29, look_ahead << rng.below(8))
   input = with_fading_peaks(edit rng, ceiling, look_ahead)
-  var limiter = Limiter(Settings { ceiling, look_ahead, release }), output = copy input
-  for at in 0..output.size by 1000 {
-    limiter.process(edit output[at..min(at + 1000, output.size)])
-  }
-
+  var limiter = Limiter(Settings { ceiling, look_ahead, release })
+  output = in_blocks(edit limiter, input, [1000])
   output == plain.limited_sparsely(input, ceiling, look_ahead, release)
     and is_under(output, ceiling)
 }
@@ -199,11 +219,6 @@ test "look-aheads of up to a million samples are limited the same way" {
 
 // The tests below are about what a listener would notice. They don't depend on the plain version,
 // which would share a mistake in the design.
-
-// The output, lined up with the input.
-fn undelayed(input: [i32], settings: Settings) -> List<i32> {
-  copy output_for(input, settings)[settings.look_ahead..]
-}
 
 test "audio that reaches the ceiling, and no more, is only delayed" (
   input: List<i16>,
@@ -230,14 +245,23 @@ test "the loudest sample is turned down no more than it needs" (input: List<i32>
   expect needed - slack <= undelayed(input, short.settings())[at].abs() <= needed
 }
 
-test "the gain never jumps" (levels: List<u8>, look_ahead: ShortLookAhead, release: Release) {
-  // The samples are large, so that rounding them hides little of the gain.
-  input = levels.map(level => (i32(level) + 1) * 1_000_000)
-  output = undelayed(input, Settings { ceiling: 2_000_000, look_ahead, release })
-  gains = List.filled_by(input.size, at => F64(output[at]) / F64(input[at]))
+// These samples are large, so that rounding them hides little of the gain.
+fn large_samples(levels: [u8]) -> List<i32> { levels.map(level => (i32(level) + 1) * 1_000_000) }
+
+fn gains_of(input: [i32], output: [i32]) -> List<F64> {
+  List.filled_by(input.size, at => F64(output[at]) / F64(input[at]))
+}
+
+fn expect_no_jump(gains: [F64], look_ahead: Int) {
   for at in 1..gains.size {
     expect (gains[at] - gains[at - 1]).abs() <= 1.0 / F64(look_ahead + 1) + 2e-6
   }
+}
+
+test "the gain never jumps" (levels: List<u8>, look_ahead: ShortLookAhead, release: Release) {
+  input = large_samples(levels)
+  output = undelayed(input, Settings { ceiling: 2_000_000, look_ahead, release })
+  expect_no_jump(gains_of(input, output), look_ahead)
 }
 
 test "audio is untouched until the ramp starts, and again once the release is over" {
@@ -269,26 +293,6 @@ test "the gain gets 63% of the way back in one release, plus at most the look-ah
 }
 
 // The rest are about joins.
-
-// The output for clips with a join between each, drained and lined up with the input.
-fn joined(clips: [List<i32>], settings: Settings, block_size: Int = 1_000_000) -> List<i32> {
-  var limiter = Limiter(settings), output = List<i32>()
-  for index, clip in clips {
-    if index > 0 { limiter.join() }
-    var audio = copy clip
-
-    // An empty clip is given as an empty block.
-    for at in 0..max(audio.size, 1) by block_size {
-      limiter.process(edit audio[at..min(at + block_size, audio.size)])
-    }
-
-    output.extend(audio)
-  }
-
-  var tail = List.filled(settings.look_ahead, i32.min_value())
-  limiter.drain(edit tail)
-  copy (output + tail)[settings.look_ahead..]
-}
 
 const small = Settings { ceiling: 1000, look_ahead: 3, release: 4 }
 const thump: List<i32> = [4000, 800, 800, 800, 800, 800]
@@ -379,8 +383,13 @@ test "clips are joined as the plain version says" (
 
 test "long clips in blocks of any size are joined as the plain version says" (seed: Int) {
   var rng = random.new(seed)
-  ceiling = any_scale(edit rng)
-  settings = Settings { ceiling, look_ahead: rng.below(100), release: any_scale(edit rng) }
+  ceiling = any_scale(edit rng, least: 1)
+  settings = Settings {
+    ceiling,
+    look_ahead: rng.below(100),
+    release: any_scale(edit rng, least: 1),
+  }
+
   input = any_audio(edit rng, ceiling)
   var clips: List<List<i32>> = [[]]
   for sample in input {
@@ -396,15 +405,13 @@ test "joins lose no sample, and the gain never jumps at one" (
   look_ahead: ShortLookAhead,
   release: Release,
 ) {
-  clips = levels.map(clip => clip.map(level => (i32(level) + 1) * 1_000_000))
+  clips = levels.map(clip => large_samples(clip))
   input = clips.flat_map(clip => clip)
   output = joined(clips, Settings { ceiling: 20_000_000, look_ahead, release })
   expect output.size == input.size
-  gains = List.filled_by(input.size, at => F64(output[at]) / F64(input[at]))
+  gains = gains_of(input, output)
   expect gains.all(share => 0.0 < share <= 1.0)
-  for at in 1..gains.size {
-    expect (gains[at] - gains[at - 1]).abs() <= 1.0 / F64(look_ahead + 1) + 2e-6
-  }
+  expect_no_jump(gains, look_ahead)
 }
 
 test "draining is the same as processing silence, on either side of a join" {
