@@ -3,26 +3,14 @@
 
 const full = 2_147_483_648
 
+// One clip has no join, so the mean is all there is to it.
 pub fn limited(input: [i32], ceiling: Int, look_ahead: Int, release: Int) -> List<i32> {
-  kept = full - full.ceil_div(release)
-  var targets = List.filled(look_ahead + 1, full), output = List<i32>()
-  for at in 0..input.size {
-    var target = full - (full - targets[targets.size - 1]) * kept / full
-    for sample in input[..=at].last_items(look_ahead + 1) {
-      if sample != 0 { target = min(target, ceiling * full / Int(sample).abs()) }
-    }
-
-    targets.push(target)
-    mean = targets.last_items(look_ahead + 1).sum() / (look_ahead + 1)
-    delayed = if at < look_ahead { 0 } else { Int(input[at - look_ahead]) }
-    output.push(i32((2 * delayed * mean + full).floor_div(2 * full)))
-  }
-
-  output
+  joined_by_mean([copy input], ceiling, look_ahead, release)
 }
 
 // The same for a long look-ahead, where scanning would take hours. It only scans the samples that
 // pass the ceiling, so there should be few of those, and takes each mean from running totals.
+// `limited` checks it, so it uses none of that one's helpers, not even `scaled`.
 pub fn limited_sparsely(input: [i32], ceiling: Int, look_ahead: Int, release: Int) -> List<i32> {
   kept = full - full.ceil_div(release)
   var target = full, totals = List.filled_by(look_ahead + 1, count => count * full)
@@ -174,6 +162,6 @@ pub fn delivered(
 
   List.filled_by(input.size, at => {
     mean = targets[at / channels + 11..].first_items(look_ahead + 1).sum() / (look_ahead + 1)
-    i32((2 * Int(input[at]) * mean + full).floor_div(2 * full))
+    scaled(input[at], mean)
   })
 }
