@@ -1,28 +1,20 @@
 // Times twenty minutes of stereo through the delivery limiter, and meters what comes out.
 
 import peak_limiter { DeliveryLimiter, DeliverySettings, TruePeakMeter }
-import random
 import ../demo/speech { sample_rate }
+import ./common { Broken, ceiling, episode_frames, episode_seconds, loud_noise, time_limit }
 
-const seconds = 20 * 60
-const size = 2 * seconds * sample_rate
-const ceiling = 29_204
-
-// Each run should take a few seconds. This leaves room for a slow and busy machine.
-const time_limit = 20s
-
-data Broken { rule: Text }
+const size = 2 * episode_frames
 
 fn main() {
   run("stereo speech", stereo_speech(), look_ahead: sample_rate / 200)
 
   // The shortest look-ahead lets the gain move fastest.
-  var rng = random.new(1)
-  run("stereo noise", List.filled_by(size, _ => i32.wrap(rng.next())), look_ahead: 48)
+  run("stereo noise", loud_noise(size), look_ahead: 48)
 }
 
 fn stereo_speech() -> List<i32> {
-  voices = [speech.make(seconds, seed: 1), speech.make(seconds, seed: 2)]
+  voices = [speech.make(episode_seconds, seed: 1), speech.make(episode_seconds, seed: 2)]
   List.filled_by(size, at => voices[at % 2][at / 2])
 }
 

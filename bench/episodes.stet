@@ -3,14 +3,15 @@
 
 import peak_limiter { Limiter, Settings, SlidingMax }
 import ../demo/speech
+import ./common { ceiling, episode_seconds }
 
 const episodes_per_level = 16
 const block_size = 256
 const meter_length = 14_400
-const settings = Settings { ceiling: 29_204, look_ahead: 240, release: 4800 }
+const settings = Settings { ceiling, look_ahead: 240, release: 4800 }
 
 fn main() {
-  recording = speech.make(seconds: 20 * 60, seed: 1)
+  recording = speech.make(episode_seconds, seed: 1)
   run("as recorded", recording, boost: 1)
   run("up 12 dB", recording, boost: 4)
 }

@@ -1,28 +1,20 @@
 // Times twenty minutes of short clips through the limiter, and checks the results at that size.
 
 import peak_limiter { Limiter, Settings }
-import random
 import ../demo/speech { sample_rate }
-
-const seconds = 20 * 60
-const size = seconds * sample_rate
-const ceiling = 29_204
-
-// Each run should take a second or two. This leaves room for a slow and busy machine.
-const time_limit = 20s
+import ./common { Broken, ceiling, episode_frames, episode_seconds, loud_noise, time_limit }
 
 // The longer look-ahead has several clips in the delay at once.
 const clip_size = 5 * sample_rate + 1
 const look_aheads = [sample_rate / 200, 10 * sample_rate]
 
-data Broken { rule: Text }
-
 fn main() {
-  run("speech", speech.make(seconds, seed: 1))
+  run("speech", speech.make(episode_seconds, seed: 1))
 
   // This has peaks in the delay at every join.
-  var rng = random.new(1)
-  run("loud noise", List.filled_by(size, at => i32.wrap(rng.next()) >> (at / clip_size % 16)))
+  var noise = loud_noise(episode_frames)
+  for at, edit sample in noise { sample >>= at / clip_size % 16 }
+  run("loud noise", noise)
 }
 
 fn run(name: Str, input: [i32]) {
@@ -45,8 +37,8 @@ fn run(name: Str, input: [i32]) {
 
 fn limit(edit audio: [i32], look_ahead: Size, block_size: Size) {
   var limiter = Limiter(Settings { ceiling, look_ahead, release: sample_rate / 10 })
-  for start in 0..size by clip_size {
-    end = min(start + clip_size, size)
+  for start in 0..episode_frames by clip_size {
+    end = min(start + clip_size, episode_frames)
     limiter.join()
     for at in start..end by block_size {
       limiter.process(edit audio[at..min(at + block_size, end)])

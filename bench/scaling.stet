@@ -1,8 +1,8 @@
 // Checks that a long window costs about as much for each sample as a short one.
 
 import peak_limiter { DeliveryLimiter, DeliverySettings, Limiter, Settings, SlidingMax }
-import random
 import ../demo/speech { sample_rate }
+import ./common { ceiling, loud_noise }
 
 const seconds = 10 * 60
 const size = seconds * sample_rate
@@ -25,9 +25,7 @@ data TooSlow { audio: Text, job: Job }
 
 fn main() {
   compare("speech", speech.make(seconds, seed: 1).map(sample => sample * 4))
-
-  var rng = random.new(1)
-  compare("loud noise", List.filled_by(size, _ => i32.wrap(rng.next())))
+  compare("loud noise", loud_noise(size))
   compare("falling run", List.filled_by(size, at => i32(i32.max_value() - at)))
 
   // Each tooth fills the ring, and the next one's peak evicts it all.
@@ -51,9 +49,9 @@ fn compare(name: Str, input: [i32]) {
 fn time(job: Job, input: [i32], length: Size) -> Duration {
   var audio = copy input
   var window = SlidingMax.new(length)
-  var limiter = Limiter(Settings { ceiling: 29_204, look_ahead: length - 1, release: 4800 })
+  var limiter = Limiter(Settings { ceiling, look_ahead: length - 1, release: 4800 })
   var stereo = DeliveryLimiter(DeliverySettings {
-    ceiling: 29_204,
+    ceiling,
     look_ahead: length - 1,
     release: 4800,
     channels: 2,
