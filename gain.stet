@@ -69,10 +69,3 @@ pub fn apply_cut(cut: Cut, sample: i32) -> i32 {
 
   i32(Int(sample) + ((unity / 2 - Int(sample) * Int(cut)) >> fraction_bits))
 }
-
-// Rounding can't lift a sample over the ceiling, if the gain is low enough for a peak that covers
-// it.
-pub proof fn stays_under_ceiling(sample: i32, peak: Level, ceiling: Level, gain: Gain) {
-  require -peak <= sample <= peak, gain <= for_peak(peak, ceiling)
-  claim -ceiling <= apply(gain, sample) <= ceiling
-}

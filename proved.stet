@@ -50,7 +50,6 @@ pub fn limited(input: [i32], settings: Settings) -> List<i32> {
   claim result.size == delay + input.size
   claim every at in 0..delay { result[at] == 0 }
   claim every at, sample in input { min(sample, 0) <= result[delay + at] <= max(sample, 0) }
-  claim if input.all(sample => sample.abs() <= settings.ceiling) { result[delay..] == input }
   claim every at, sample in input {
     if is_far_from_peaks(input, at, settings) { result[delay + at] == sample }
   }

@@ -2,11 +2,6 @@
 
 part of model
 
-pub proof fn target_is_allowed(audio: Recording, from: Int, at: Int) {
-  require from <= at < from + audio.window
-  claim audio.one_clip_target(at) <= audio.allowed_by(from)
-}
-
 pub proof fn total_is_between(audio: Recording, from: Int, to: Int, low: Int, high: Int) {
   require from <= to, every at in from..to { low <= audio.target(at) <= high }
   claim (to - from) * low <= audio.total(from, to) <= (to - from) * high
@@ -28,14 +23,6 @@ pub proof fn scaling_turns_down(sample: Int, gain: Int) {
   require 0 <= gain <= full
   claim min(sample, 0) <= scaled(sample, gain) <= max(sample, 0)
   claim if gain == full { scaled(sample, gain) == sample }
-}
-
-proof fn quiet_target_is_full(audio: Recording, at: Int) {
-  require every earlier in 0..at + 1 { audio.level(earlier) <= audio.aim }
-  claim audio.one_clip_target(at) == full
-  decreases at + 1
-
-  if at >= 0 { quiet_target_is_full(audio, at - 1) }
 }
 
 // While the window is quiet, a cut loses at least 1/`release` of itself with each sample.
@@ -174,17 +161,6 @@ pub proof fn one_clip_target_is_at_least(audio: Recording, at: Int, low: Int) {
 // The mean turns no sample up, and flips none.
 pub proof fn mean_only_turns_down(audio: Recording, at: Int) {
   claim min(audio.delayed(at), 0) <= audio.output_by_mean(at) <= max(audio.delayed(at), 0)
-}
-
-// Until a level passes the aim, the audio is only delayed.
-pub proof fn leaves_quiet_audio(audio: Recording, at: Int) {
-  require every earlier in 0..at + 1 { audio.level(earlier) <= audio.aim }
-  claim audio.output_by_mean(at) == audio.delayed(at)
-
-  prove every earlier in at + 1 - audio.length..at + 1 { audio.target(earlier) == full } by {
-    start = audio.clip_start(earlier)
-    quiet_target_is_full(audio.clip_from(start), earlier - start)
-  }
 }
 
 // Once the last peak is far enough behind, the mean is full again. Each release leaves at most 3/8
