@@ -188,6 +188,9 @@ type Change32 = Int where -32 * unity <= it <= 32 * unity
 type Change64 = Int where -64 * unity <= it <= 64 * unity
 
 // Replaces each lane with the sum of itself and the lanes before it.
+//
+// release.stet has its own of this, `lane` and `are_sums`, which wrap in 32 bits. These sums have
+// to be exact, and each round has its own range, so that no addition needs a guard.
 inline fn running_totals(of_2: [Change2; pairs]) -> [Change64; pairs] {
   claim every k in 0..pairs { result[k] == of_2[k] + lane(result, k - 1) }
 

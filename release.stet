@@ -166,6 +166,9 @@ inline fn ReleaseCurve.guess_falls(self, cut: Cut) -> [i32; row.size] {
 }
 
 // Replaces each lane with the sum of itself and the lanes before it.
+//
+// mean.stet has its own of this, `lane` and `are_sums`. These sums wrap in 32 bits, since they're
+// of guesses. Those have to be exact, so they take 64-bit lanes, and half as many.
 inline fn running_totals(lanes: [i32; row.size]) -> [i32; row.size] {
   claim every k in 0..row.size { result[k] -% lane(result, k - 1) == lanes[k] }
 
