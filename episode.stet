@@ -1,4 +1,4 @@
-// What the delivery limiter should give back, as README.md describes it. This is only for proofs,
+// What the delivery limiter should give back, as NOTES.md describes it. This is only for proofs,
 // and shares no code with the real one.
 
 part proofs/episode

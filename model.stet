@@ -1,4 +1,4 @@
-// What the limiter should give back, as README.md describes it. This is only for proofs, and shares
+// What the limiter should give back, as NOTES.md describes it. This is only for proofs, and shares
 // no code with the real one.
 //
 // The answer is `Recording.output`, and these are the steps toward it:

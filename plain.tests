@@ -1,4 +1,4 @@
-// The package as README.md describes it, worked out for a whole recording at once by scanning. It
+// The package as NOTES.md describes it, worked out for a whole recording at once by scanning. It
 // shares no code with the real one.
 
 const full = 2_147_483_648

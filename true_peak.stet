@@ -1,4 +1,4 @@
-// What the meter should read, as README.md describes it. This is only for proofs, and shares no
+// What the meter should read, as NOTES.md describes it. This is only for proofs, and shares no
 // code with the real one.
 
 part proofs/true_peak
